@@ -34,7 +34,11 @@ pub fn Key.is_above(self, other: Key) -> Bool { other.masters.has(@cuts) }
 // The keys that this key's lock is pinned for. They're also the masters of a key directly below it.
 pub fn Key.chain(self) -> List<Cuts> { @masters + [@cuts] }
 
-pub fn Key.is_directly_above(self, other: Key) -> Bool { other.masters == @chain() }
+pub fn Key.is_directly_above(self, other: Key) -> Bool {
+  other.masters.size == @masters.size + 1
+    and other.masters[@masters.size] == @cuts
+    and other.masters[..@masters.size] == @masters
+}
 
 pub spec fn Key.lock_accepts(self, cuts: [Depth]) -> Bool {
   cuts.size == @cuts.size and every at in 0..cuts.size {
