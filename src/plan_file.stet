@@ -1,0 +1,177 @@
+// The plan as the manager writes it. README.md describes the format.
+import ./cutting { Cuts, Depth, Positive, Rules }
+import ./keys { Key, Kind, Name }
+import ./plan { Plan, Refusal }
+
+pub data Mistake { line_number: Int?, message: Text }
+
+data Line { number: Int, words: List<Text> }
+
+fn Line.mistake(self, message: Str) -> Mistake { Mistake { line_number: @number, message } }
+
+// The lines that give the rules. Each has to be there once.
+table Setting    | word: Str        | example: Str {
+  cuts           | "cuts"           | "cuts 6"
+  depths         | "depths"         | "depths 0-9"
+  max_step       | "max-step"       | "max-step 7"
+  min_difference | "min-difference" | "min-difference 1 by 2"
+}
+
+fn words_in(line: Str) -> List<Text> { line.cut('#').0.words().map(word => copy word) }
+
+pub fn parse(text: Str) -> Plan {
+  var lines = List<Line>()
+  for index, line in text.trim_prefix("\u{feff}").lines() {
+    words = words_in(line)
+    if not words.is_empty() { lines.push(Line { number: index + 1, words }) }
+  }
+
+  rules = parse_rules(lines)
+  var plan = Plan(rules, parse_retired(rules, lines))
+  for line in lines {
+    first = line.words[0]
+    if first == "retired" or Setting.all.any(setting => setting.word == first) { continue }
+    key = parse_key(plan, line)
+    plan.add(key) catch refusal { fail line.mistake(explain(rules, key, refusal)) }
+  }
+
+  if plan.keys.is_empty() {
+    fail Mistake { line_number: none, message: "there's no master key" }
+  }
+
+  plan
+}
+
+fn parse_setting<T: Owned>(lines: [Line], setting: Setting, read: fn([Text]) -> T?) -> T {
+  found = lines.filter(line => line.words[0] == setting.word)
+  line = found.first() else fail Mistake {
+    line_number: none,
+    message: "a line such as `{setting.example}` is missing",
+  }
+
+  if found.get(1) is some(again) { fail again.mistake("{setting.word} is given twice") }
+  read(line.words[1..]) else fail line.mistake("expected a line such as `{setting.example}`")
+}
+
+fn parse_rules(lines: [Line]) -> Rules {
+  cut_count = parse_setting(lines, :cuts, words => Positive.of(try only_number(words)))
+  (shallowest, deepest) = parse_setting(lines, :depths, words => depth_range(words))
+  max_step = parse_setting(lines, :max_step, words => Size.of(try only_number(words)))
+  (min_differing, min_gap) = parse_setting(lines, :min_difference, words => difference(words))
+
+  // This keeps every count of keys within an Int.
+  if (deepest - shallowest + 1).checked_pow(cut_count) is none {
+    fail Mistake { line_number: none, message: "the cuts and depths give too many keys to count" }
+  }
+
+  Rules { cut_count, shallowest, deepest, max_step, min_differing, min_gap }
+}
+
+fn only_number(words: [Text]) -> Int? {
+  [word] = words else return none
+  word.to_int()
+}
+
+fn depth_range(words: [Text]) -> (Depth, Depth)? {
+  [word] = words else return none
+  (from, some(to)) = word.cut('-') else return none
+  shallowest = try Depth.of(try from.to_int())
+  deepest = try Depth.of(try to.to_int())
+  if shallowest < deepest { (shallowest, deepest) } else { none }
+}
+
+fn difference(words: [Text]) -> (Positive, Positive)? {
+  match words {
+    [count] => (try Positive.of(try count.to_int()), 1)
+    [count, "by", gap] => (try Positive.of(try count.to_int()), try Positive.of(try gap.to_int()))
+    else => none
+  }
+}
+
+fn parse_cuts(rules: Rules, line: Line, word: Str) -> Cuts {
+  cuts = rules.parse_cuts(word) else fail line.mistake("{word} isn't a row of depths")
+  if cuts.size != rules.cut_count {
+    fail line.mistake("{word} has {cuts.size.with_noun("cut")}, and not {rules.cut_count}")
+  }
+
+  cuts
+}
+
+// A retired key may have been cut under older limits, so only its length is checked.
+fn parse_retired(rules: Rules, lines: [Line]) -> List<Cuts> {
+  var retired = List<Cuts>()
+  for line in lines {
+    if line.words[0] != "retired" { continue }
+    if line.words.size == 1 { fail line.mistake("expected the cuts of a retired key") }
+    for word in line.words[1..] { retired.push(parse_cuts(rules, line, word)) }
+  }
+
+  retired
+}
+
+// Reads `[reserved] KIND NAME CUTS [under MASTER] [shares POSITION...]`.
+fn parse_key(plan: Plan, line: Line) -> Key {
+  is_reserved = line.words[0] == "reserved"
+  words = line.words[if is_reserved { 1 } else { 0 }..]
+  [kind_word, name_word, cuts_word, ..] =
+    words else fail line.mistake("expected a line such as `door 101 574863 under Floor-1`")
+
+  kind = Kind.from_name(kind_word)
+    else fail line.mistake("expected master, floor, tenant or door, and not {kind_word}")
+
+  name = Name.of(name_word) else fail line.mistake("the name has a character that can't be shown")
+  cuts = parse_cuts(plan.rules, line, cuts_word)
+
+  [_, _, _, "under", master_name, ..] = words else {
+    if kind == :door {
+      fail line.mistake("expected `under MASTER` after a door's cuts")
+    }
+
+    return Key(name, kind, cuts, none, parse_shares(plan.rules, line, words[3..]), is_reserved)
+  }
+
+  master = plan.find(master_name) else fail line.mistake("no earlier line names {master_name}")
+  if kind == :door and words.size > 5 { fail line.mistake("a door's line ends with its master") }
+  Key(name, kind, cuts, master, parse_shares(plan.rules, line, words[5..]), is_reserved)
+}
+
+fn parse_shares(rules: Rules, line: Line, words: [Text]) -> List<Size> {
+  if words.is_empty() { return [] }
+  if words[0] != "shares" or words.size == 1 or words.any(word => word == "under") {
+    fail line.mistake("expected `under MASTER`, and then positions such as `shares 1 2`")
+  }
+
+  words[1..].map(word => {
+    if word.to_int() is some(position) and 1 <= position <= rules.cut_count {
+      return Size(position - 1)
+    }
+
+    fail line.mistake("{word} isn't a position from 1 to {rules.cut_count}")
+  })
+}
+
+fn explain(rules: Rules, key: Key, refusal: Refusal) -> Text {
+  name = key.name
+  match refusal {
+    :cannot_cut(:wrong_length) => "{name} doesn't have {rules.cut_count} cuts"
+    :cannot_cut(:out_of_range(depth)) => {
+      "{name} has a cut of depth {depth}, outside {rules.shallowest}-{rules.deepest}"
+    }
+    :cannot_cut(:too_steep(from, to)) => {
+      "{name} steps from {from} to {to}, which is more than {rules.max_step}"
+    }
+    :retired => "{name} has the cuts of a retired key"
+    :near_retired(cuts) =>
+      "{name} is reserved, but is too close to the retired key {rules.show(cuts)}"
+    :opened_by_retired(cuts) =>
+      "{name} is reserved, but the retired key {rules.show(cuts)} would open its lock"
+    :no_master => "{name} is under a door, and not a master"
+    :name_taken => "there's already a key named {name}"
+    :too_close(other) => "{name} is too close to {other}"
+    :does_not_share(master, at) => "{name} doesn't have {master}'s cut in position {at + 1}"
+    :opens(opener, lock) => "the key of {opener} would open the lock of {lock}"
+    :overlaps(other) => {
+      "the branches of {name} and {other} overlap: they need different cuts in a position that both share"
+    }
+  }
+}

@@ -1,0 +1,75 @@
+import tasks
+import ./samples { small_office }
+
+fn mistake_in(text: Str) -> Text {
+  _ = parse(text) catch e { return "{e.line_number else 0}: {e.message}" }
+  "none"
+}
+
+fn after_adding(line: Str) -> Text { mistake_in("{small_office}{line}\n") }
+fn after_changing(from: Str, to: Str) -> Text { mistake_in(small_office.replace(from, to)) }
+
+test "reads the rules, the hierarchy and the retired keys" {
+  plan = parse(small_office.replace("difference 1", "difference 1 by 1"))
+  expect plan.rules
+    == Rules { cut_count: 4, shallowest: 1, deepest: 6, max_step: 4, min_differing: 1, min_gap: 1 }
+  expect plan.retired == [[2, 5, 3, 6]]
+  expect plan.keys.map(key => key.name) == ["Building", "Ground", "Upstairs", "Acme", "Acme.1"]
+  expect plan.keys[3].shares == [true, true, false, false]
+  expect plan.keys[4].masters == [[1, 4, 1, 4], [2, 4, 1, 4], [2, 5, 1, 4]]
+}
+
+test "a file from Windows reads the same" {
+  expect parse("\u{feff}" + small_office.replace("\n", "\r\n")) == parse(small_office)
+}
+
+test "mistakes in the rules" {
+  expect mistake_in("") == "0: a line such as `cuts 6` is missing"
+  expect after_adding("max-step 9") == "12: max-step is given twice"
+  expect after_changing("1-6", each("6-1", "1-64", "6"))
+    == "2: expected a line such as `depths 0-9`"
+  expect after_changing("step 4", "step -1") == "3: expected a line such as `max-step 7`"
+  expect after_changing("difference 1", each("difference 0", "difference 1 by 0"))
+    == "4: expected a line such as `min-difference 1 by 2`"
+  expect after_changing("cuts 4", "cuts 25") == "0: the cuts and depths give too many keys to count"
+  expect mistake_in(small_office.cut_text("master").0) == "0: there's no master key"
+}
+
+test "mistakes in a key's line" {
+  expect after_adding("reserved") == "12: expected a line such as `door 101 574863 under Floor-1`"
+  expect after_adding("room A 2552") == "12: expected master, floor, tenant or door, and not room"
+  expect after_adding("door A 25x2 under Acme") == "12: 25x2 isn't a row of depths"
+  expect after_adding("retired 2552 255") == "12: 255 has 3 cuts, and not 4"
+  expect after_adding("door A 2552") == "12: expected `under MASTER` after a door's cuts"
+  expect after_adding("door A 2552 under Attic") == "12: no earlier line names Attic"
+  expect after_adding("door A 2552 under Acme shares 3") == "12: a door's line ends with its master"
+  expect after_adding("floor A 4414 under Building shares 5")
+    == "12: 5 isn't a position from 1 to 4"
+  expect after_adding("floor A 4414 shares 1 under Building")
+    == "12: expected `under MASTER`, and then positions such as `shares 1 2`"
+}
+
+test "keys that break the rules" {
+  expect after_adding("door A 2552 under Acme") == "none"
+  expect after_adding("door A 2557 under Acme") == "12: A has a cut of depth 7, outside 1-6"
+  expect after_adding("door A 2561 under Acme") == "12: A steps from 6 to 1, which is more than 4"
+  expect after_adding("door A 2536 under Acme") == "12: A has the cuts of a retired key"
+  expect after_adding("door A 2525 under Acme") == "12: A is too close to Acme.1"
+  expect after_adding("door A 2652 under Acme") == "12: A doesn't have Acme's cut in position 2"
+  expect after_adding("door A 2515 under Acme") == "12: the key of A would open the lock of Acme.1"
+  expect after_adding("door A 2552 under Acme.1") == "12: A is under a door, and not a master"
+  expect after_adding("door Acme 2552 under Acme") == "12: there's already a key named Acme"
+  expect after_adding("floor A 4514 under Building shares 2").contains("A and Ground overlap")
+  expect after_adding("reserved door A 2552 under Acme\nretired 1552")
+    == "12: A is reserved, but the retired key 1552 would open its lock"
+}
+
+test "a damaged plan is read or refused, with no panic or hang" (position: u16, new_byte: u8?) {
+  var damaged = copy small_office.bytes
+  at = Int(position) % damaged.size
+  if new_byte is some(byte) { damaged[at] = byte } else { damaged.truncate(at) }
+  _ = tasks.isolated(
+    limits: tasks.Limits { cpu: :total(1s), memory: 1 << 28 },
+    () => mistake_in(damaged.utf8_lossy()).size,
+  )
+}
