@@ -1,0 +1,51 @@
+type Few = u8 where it < 16  // a set of the depths 0 to 3
+type Small = Int where 0 <= it <= 3
+data Zone { radius: Small, depths: [Few; 4] }
+
+fn has(depths: Few, depth: Int) -> Bool { ((depths >> depth) & 1) == 1 }
+
+fn remaining_rows(allowed: [Few], max_step: Int, zones: [Zone]) -> List<Cuts> {
+  rows = List.filled_by(256, n => Cuts.filled_by(4, at => Depth(n / 4.pow(3 - at) % 4)))
+  positions = [0, 1, 2, 3]
+  rows.filter(row => {
+    positions.all(at => has(allowed[at], row[at]))
+      and positions[1..].all(at => (row[at] - row[at - 1]).abs() <= max_step)
+      and zones.all(zone => positions.count(at => not has(zone.depths[at], row[at])) > zone.radius)
+  })
+}
+
+test "agrees with trying every row" (banned: [Few; 4], tightness: Small, zones: List<Zone>) {
+  // Generated numbers lean small, so this way round most spaces are roomy.
+  allowed = banned.map(depths => Few(15 - depths))
+  var space = Space(allowed.map(depths => u64(depths)), 3 - tightness)
+  for zone in zones { space.exclude(zone.radius, at => u64(zone.depths[at])) }
+
+  expected = remaining_rows(allowed, 3 - tightness, zones)
+  expect space.count() == expected.size
+  for row in expected { expect space.next() == row }
+  expect space.next() is none
+}
+
+test "a zone can be ruled out between two rows" {
+  var space = Space([between(1, 3), between(1, 2)], 9)
+  expect space.next() == [1, 1]
+  space.exclude(0, at => if at == 0 { between(1, 2) } else { any_depth })
+  expect space.next() == [3, 1]
+}
+
+test "a long key is counted without visiting each row" {
+  var space = Space(List.filled(18, between(0, 9)), 9)
+  space.exclude(1, _ => only(5))
+  expect space.count() == 10.pow(18) - 1 - 18 * 9
+}
+
+test "a dead end in the last position isn't tried for every prefix" {
+  var space = Space(List.filled(18, between(0, 9)), 9)
+  for depth in 0..10 {
+    space.exclude(0, at => if at == 17 { only(depth) } else { any_depth })
+  }
+
+  expect space.count() == 0 and space.next() is none
+}
+
+expect within(2, 1) == between(0, 3) and within(99, 63) == any_depth
