@@ -5,7 +5,7 @@ pub const greatest_depth = 63
 
 pub type Depth = Int where 0 <= it <= greatest_depth
 pub type Cuts = List<Depth>
-pub type Positive = Int where it >= 1
+pub type Positive = Size where it >= 1
 
 pub data Rules {
   cut_count: Positive,

@@ -39,13 +39,14 @@ pub type Space {
   cells: List<Cell> = [],  // each zone's positions in turn
   zones: List<Threat> = [],
   is_all_excluded: Bool = false,
+  wanted: List<Depths>,  // what `next` looks among
   last_taken: Cuts? = none,
 }
 
 pub fn Space.new(take allowed: List<Depths>, max_step: Size) -> Space {
   require not allowed.is_empty()
 
-  Space { allowed, max_step }
+  Space { wanted: allowed, allowed, max_step }
 }
 
 // Rules out every row that misses `depths_at` in at most `radius` positions.
@@ -134,6 +135,14 @@ fn Space.count_from(self, state: State, edit memo: Memo) -> Int {
   count
 }
 
+// Has `next` start again from the first row, and look only among these depths for each position.
+pub fn Space.restart(edit self, take wanted: List<Depths>) {
+  require wanted.size == @allowed.size
+
+  @wanted = wanted
+  @last_taken = none
+}
+
 // Returns the first remaining row after the one that it last returned.
 pub fn Space.next(edit self) -> Cuts? {
   var row = Cuts(), memo = Memo {}
@@ -148,7 +157,7 @@ fn Space.complete(self, state: State, bound: [Depth]?, edit row: Cuts, edit memo
   if state.at == @allowed.size { return bound is none }
   if memo.counts.get(state) == 0 { return false }
 
-  var choices = @choices(state)
+  var choices = @choices(state) & @wanted[state.at]
   if bound is some(cuts) { choices &= between(cuts[state.at], greatest_depth) }
   while take_shallowest(edit choices) is some(depth) {
     row.push(depth)

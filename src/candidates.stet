@@ -1,0 +1,108 @@
+// The cuts that one more key could have, directly below a master. Each rule of a plan is turned
+// round here into a zone of cuts that it rules out.
+import ./cutting { Cuts, Depth, Rules }
+import ./keys { Key }
+import ./plan { Plan }
+import ./space { Depths, Space, any_depth, between, only, within }
+
+pub type Candidates {
+  rules: Rules,
+  chain: List<Cuts>,     // the new key's masters
+  pinned: List<Depths>,  // their cuts, which its lock will accept
+  shares: List<Bool>,    // what the new key will share with its own branch
+  space: Space,
+  passes: Deque<List<Depths>> = Deque(),  // where to look next, once `space` has no more
+}
+
+fn accepted_by(key: Key, at: Size) -> Depths {
+  var depths = only(key.cuts[at])
+  for master in key.masters { depths |= only(master[at]) }
+  depths
+}
+
+// `master` needn't be in the plan yet, but the masters above it have to be.
+fn Candidates.new(plan: Plan, master: Key, shares: [Bool]) -> Candidates {
+  rules = plan.rules
+  allowed = List.filled_by(rules.cut_count, at => {
+    if master.shares[at] { only(master.cuts[at]) } else { between(rules.shallowest, rules.deepest) }
+  })
+
+  var candidates = Candidates {
+    rules,
+    chain: master.chain(),
+    pinned: List.filled_by(rules.cut_count, at => accepted_by(master, at)),
+    shares,
+    space: Space(allowed, rules.max_step),
+  }
+
+  candidates.avoid(master)
+  for key in plan.keys { candidates.avoid(key) }
+  for cuts in plan.retired {
+    candidates.avoid_resembling(cuts)
+    candidates.avoid_being_opened_by(cuts)
+  }
+
+  candidates
+}
+
+pub fn for_door(plan: Plan, master: Key) -> Candidates {
+  var candidates = Candidates(plan, master, List.filled(master.cuts.size, true))
+
+  // A key with a master's cut in a free position would open every door that matches it in the
+  // others, so it uses up many candidates. Such keys come last.
+  candidates.search([candidates.unpinned(master)])
+  candidates
+}
+
+// The depths that no master has, in the positions that `master` leaves free.
+fn Candidates.unpinned(self, master: Key) -> List<Depths> {
+  List.filled_by(@pinned.size, at => if master.shares[at] { any_depth } else { ~@pinned[at] })
+}
+
+// Has `next` look among each of these in turn, and then everywhere.
+fn Candidates.search(edit self, preferred: [List<Depths>]) {
+  @space.restart(preferred[0])
+  for wanted in preferred[1..] { @passes.push_back(wanted) }
+  @passes.push_back(List.filled(@pinned.size, any_depth))
+}
+
+// Rules out whatever would conflict with this key.
+pub fn Candidates.avoid(edit self, key: Key) {
+  @avoid_resembling(key.cuts)
+  @space.exclude(0, at => accepted_by(key, at))
+  if not @chain.has(key.cuts) {
+    @avoid_being_opened_by(key.cuts)
+    @avoid_branch(key)
+  }
+}
+
+fn Candidates.avoid_resembling(edit self, cuts: [Depth]) {
+  @space.exclude(@rules.min_differing - 1, at => within(@rules.min_gap - 1, cuts[at]))
+}
+
+// The new lock opens for `cuts` if the new key supplies every one of them that its masters don't.
+fn Candidates.avoid_being_opened_by(edit self, cuts: [Depth]) {
+  @space.exclude(0, at => if (@pinned[at] & only(cuts[at])) != 0 {
+    any_depth
+  } else {
+    only(cuts[at])
+  })
+}
+
+pub fn Candidates.avoid_branch(edit self, key: Key) {
+  @space.exclude(0, at => if @shares[at] and key.shares[at] {
+    only(key.cuts[at])
+  } else {
+    any_depth
+  })
+}
+
+pub fn Candidates.count(self) -> Int { @space.count() }
+
+// Returns a candidate. It may come up again, unless the caller avoids it.
+pub fn Candidates.next(edit self) -> Cuts? {
+  loop {
+    if @space.next() is some(cuts) { return cuts }
+    @space.restart(try @passes.pop_front())
+  }
+}
