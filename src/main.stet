@@ -2,6 +2,7 @@
 import cli
 import io
 import system
+import ./capacity
 import ./plan { Plan }
 import ./plan_file { Mistake }
 import ./reports
@@ -10,9 +11,15 @@ import ./reports
 data Keyroom { command: Command }
 
 type Command =
-  | list(plan: cli.File)  // print every issued key, for the locksmith
+  | count(plan: cli.File, Count)  // show the room that's left in each branch
+  | list(plan: cli.File)          // print every issued key, for the locksmith
+
+data Count {
+  find: Size = 5000,  // stop after finding N compatible keys in all
+}
 
 Keyroom is cli.Cli { command as "COMMAND" }
+Count is cli.Cli
 
 const bad_input: u8 = 2
 const output_lost: u8 = 3
@@ -36,6 +43,10 @@ fn load(file: cli.File) -> Plan {
 // Returns what to print.
 fn run(command: Command) -> Text {
   match command {
+    :count(file, options) => {
+      plan = load(file)
+      reports.capacity_table(plan, capacity.survey(plan, options.find))
+    }
     :list(file) => {
       plan = load(file)
       reports.locksmith_list(plan, plan.keys.filter(key => not key.is_reserved))

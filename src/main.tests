@@ -42,3 +42,25 @@ test "a plan that can't be used is refused" with scenarios {
     expect run_command("list binary") == refused("in the plan: the file isn't UTF-8")
   })
 }
+
+test "count keeps candidates apart from the keys that fit together" with scenarios {
+  expected = """
+    Branch      Shares  Issued  Reserved  Candidates  Compatible
+    Building    ****         0         0         710         328
+      Ground    2***         0         0         156          92
+        Acme    25**         1         0          29          22
+      Upstairs  3***         0         0         193         116
+    Total                    1         0       1,088         558
+
+    Each row counts door keys directly under that master.
+    Candidates could each be issued alone, but they rule one another out.
+    Compatible keys were found to fit all together, across every branch.
+
+    """
+  with_plan(small_office, () => {
+    expect run_command("count plan") == CommandResult { stdout: expected }
+
+    stopped_early = run_command("count plan --find 6").stdout
+    expect stopped_early.contains("1,088          6+\n") and stopped_early.contains("raise --find")
+  })
+}

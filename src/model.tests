@@ -1,6 +1,6 @@
-// A slow and obvious model of a key plan, written from SPEC.md. It calls none of the program, and
-// knows a plan only as the text of its file.
+// A slow and obvious model of a key plan, written from SPEC.md. It calls none of the program.
 import random
+import ./keys { Key }
 
 pub data ModelKey {
   name: Text,
@@ -68,6 +68,24 @@ pub fn Model.permits(self, key: ModelKey) -> Bool {
 
 pub fn Model.candidates(self, master: Str) -> List<List<Int>> {
   @every_row().filter(cuts => @permits(ModelKey { name: "new", cuts, parent: master }))
+}
+
+// Adds a key that the program made, and fails the test unless it keeps every rule.
+pub fn Model.expect_to_add(edit self, made: Key, parent: Str) {
+  is_door = made.kind == :door
+  key = ModelKey {
+    name: made.name,
+    cuts: made.cuts.map(depth => Int(depth)),
+    parent,
+    shares: List
+      .filled_by(@cut_count, at => at + 1)
+      .filter(at => not is_door and made.shares[at - 1]),
+    is_door,
+    is_reserved: made.is_reserved,
+  }
+
+  expect @permits(key) and @keys.all(other => other.name != key.name)
+  @keys.push(key)
 }
 
 fn joined(numbers: [Int], separator: Str) -> Text { numbers.map(n => "{n}").join(separator) }

@@ -132,6 +132,13 @@ pub fn Plan.add(edit self, key: Key) {
   @keys.push(key)
 }
 
+// Adds a key that a search has proposed. A refusal would be a bug in that search.
+pub fn Plan.add_found(edit self, key: Key) {
+  @add(key) catch _ {
+    panic("the search proposed a key that breaks the plan's rules")
+  }
+}
+
 // Marks a reserved key as issued.
 pub fn Plan.issue(edit self, at: Size) {
   require at < @keys.size and @keys[at].is_reserved

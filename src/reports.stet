@@ -1,5 +1,7 @@
 // What the commands print.
 import unicode
+import ./capacity { Branch }
+import ./cutting { Rules }
 import ./keys { Key }
 import ./plan { Plan }
 
@@ -23,6 +25,60 @@ pub fn locksmith_list(plan: Plan, keys: [Key]) -> Text {
   }
 
   unicode.format_table(rows, [])
+}
+
+// The cuts that a master shares with its branch, such as `57****`.
+fn pattern(rules: Rules, master: Key) -> Text {
+  cuts = List.filled_by(master.cuts.size, at => if master.shares[at] {
+    "{master.cuts[at]}"
+  } else {
+    "*"
+  })
+
+  cuts.join(rules.separator())
+}
+
+// The numbers for one branch, or the sums for several.
+fn capacity_cells(plan: Plan, branches: [Branch]) -> List<Text> {
+  doors = plan.keys.filter(key => {
+    not key.is_master() and branches.any(branch => branch.master.is_directly_above(key))
+  })
+
+  more = if branches.any(branch => branch.has_more) { "+" } else { "" }
+  [
+    doors.count(door => not door.is_reserved).with_commas(),
+    doors.count(door => door.is_reserved).with_commas(),
+    branches.sum(branch => branch.candidates).with_commas(),
+    branches.sum(branch => branch.found.size).with_commas() + more,
+  ]
+}
+
+pub fn capacity_table(plan: Plan, branches: [Branch]) -> Text {
+  // Sorting by the line numbers of each master's chain puts every branch below its parent.
+  order = Map.of_pairs(List.filled_by(branches.size, at => (branches[at].master.cuts, at)))
+  in_tree_order = branches.sorted_by(branch => branch.master.chain().map(cuts => order[cuts]))
+
+  var rows: List<List<Text>> = [
+    ["Branch", "Shares", "Issued", "Reserved", "Candidates", "Compatible"],
+  ]
+  for branch in in_tree_order {
+    master = branch.master
+    label = "  ".repeat(master.masters.size) + master.name
+    rows.push([label, pattern(plan.rules, master)] + capacity_cells(plan, [branch]))
+  }
+
+  total: List<Text> = ["Total", ""]
+  rows.push(total + capacity_cells(plan, branches))
+
+  var text = unicode.format_table(rows, [:left, :left, :right, :right, :right, :right])
+  text.add("\nEach row counts door keys directly under that master.\n")
+  text.add("Candidates could each be issued alone, but they rule one another out.\n")
+  text.add("Compatible keys were found to fit all together, across every branch.\n")
+  if branches.any(branch => branch.has_more) {
+    text.add("A + means that there are more. To look further, raise --find.\n")
+  }
+
+  text
 }
 
 // One line for each retired key that still opens a lock of the plan.
