@@ -3,6 +3,8 @@ import cli
 import io
 import system
 import ./capacity
+import ./issuing { TooFewKeys }
+import ./keys { Key }
 import ./plan { Plan }
 import ./plan_file { Mistake }
 import ./reports
@@ -12,15 +14,27 @@ data Keyroom { command: Command }
 
 type Command =
   | count(plan: cli.File, Count)  // show the room that's left in each branch
+  | issue(plan: cli.File, Issue)  // record new door keys, and print them for the locksmith
   | list(plan: cli.File)          // print every issued key, for the locksmith
 
 data Count {
   find: Size = 5000,  // stop after finding N compatible keys in all
 }
 
+data Issue {
+  under: Text,    // the master that the keys go under
+  keys: Size,     // how many door keys
+  dry_run: Bool,  // leave the plan as it is
+}
+
 Keyroom is cli.Cli { command as "COMMAND" }
 Count is cli.Cli
+Issue is cli.Cli { under as "--under MASTER" }
 
+// A command line that doesn't suit the plan.
+data BadRequest { message: Text }
+
+const no_room: u8 = 1
 const bad_input: u8 = 2
 const output_lost: u8 = 3
 
@@ -40,6 +54,50 @@ fn load(file: cli.File) -> Plan {
   plan
 }
 
+// Every command that changes the plan goes through here. `change` returns what to print, and that's
+// only passed on once the plan is saved, so no key goes out without being recorded.
+fn change_plan<E>(
+  file: cli.File,
+  is_dry_run: Bool,
+  change: pure fn(edit Plan) -> Text fails E,
+) -> Text {
+  if is_dry_run {
+    var plan = load(file)
+    return change(edit plan)
+      + "\nThis was a dry run, and nothing is recorded. Don't cut these keys.\n"
+  }
+
+  var output = "", saved: Plan? = none
+  io.update(file.path(), contents => {
+    (text, before) = parse_plan(contents else fail io.error(file.path(), :missing))
+    var after = copy before
+    output = change(edit after)
+
+    new_text = plan_file.updated(text, before, after)
+    if plan_file.parse(new_text) != after { panic("the plan wouldn't read back as it was written") }
+    saved = after
+    new_text.into_bytes()
+  })
+
+  if saved is some(plan) { warn_about(plan) }
+  output
+}
+
+fn find_master(plan: Plan, name: Str) -> Key {
+  key = plan.find(name) else fail BadRequest { message: "the plan has no key named {name}" }
+  if not key.is_master() {
+    fail BadRequest { message: "{name} is a door, and not a master" }
+  }
+
+  key
+}
+
+fn issue(edit plan: Plan, options: Issue) -> Text {
+  master = find_master(plan, options.under)
+  issued = issuing.issue(edit plan, master, options.keys)
+  reports.locksmith_list(plan, issued)
+}
+
 // Returns what to print.
 fn run(command: Command) -> Text {
   match command {
@@ -47,6 +105,8 @@ fn run(command: Command) -> Text {
       plan = load(file)
       reports.capacity_table(plan, capacity.survey(plan, options.find))
     }
+    :issue(file, options) =>
+      change_plan(file, options.dry_run, (edit plan) => issue(edit plan, options))
     :list(file) => {
       plan = load(file)
       reports.locksmith_list(plan, plan.keys.filter(key => not key.is_reserved))
@@ -64,6 +124,9 @@ fn main() -> u8 {
   output = run(keyroom.command) catch failure {
     return match failure {
       io.Error(e) => report_error(bad_input, "{e}")
+      BadRequest(e) => report_error(bad_input, e.message)
+      TooFewKeys(e) =>
+        report_error(no_room, "found {e.found} of the {e.wanted} keys, so none was issued")
       Mistake(e) => {
         place = if e.line_number is some(number) {
           "line {number} of the plan"

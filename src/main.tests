@@ -1,5 +1,7 @@
 // These tests run the real main on a simulated machine.
-import server/scenarios { CommandResult, run_command, write_file }
+import server/scenarios {
+  CommandResult, check_all_or_nothing, check_concurrent, read_file, run_command, write_file,
+}
 import ./samples { small_office }
 
 fn with_plan(plan: Str, scene: fn()) {
@@ -63,4 +65,57 @@ test "count keeps candidates apart from the keys that fit together" with scenari
     stopped_early = run_command("count plan --find 6").stdout
     expect stopped_early.contains("1,088          6+\n") and stopped_early.contains("raise --find")
   })
+}
+
+test "issue records the keys that it prints, and never repeats one" with scenarios {
+  expected = """
+    Key     Kind  Cuts  Master  Lock accepts
+    Acme.2  door  2521  Acme    1/2 4/5 1/2 1/4
+    Acme.3  door  2522  Acme    1/2 4/5 1/2 2/4
+
+    """
+  with_plan(small_office, () => {
+    dry_run = run_command("issue plan --under Acme --keys 2 --dry-run").stdout
+    expect dry_run.starts_with(expected) and dry_run.contains("nothing is recorded")
+    expect read_file("plan") == small_office
+
+    expect run_command("issue plan --under Acme --keys 2") == CommandResult { stdout: expected }
+    expect run_command("issue plan --under Acme --keys 1").exit_code == 0
+    expect read_file("plan") == small_office + """
+      door Acme.2 2521 under Acme
+      door Acme.3 2522 under Acme
+      door Acme.4 2523 under Acme
+
+      """
+  })
+}
+
+test "an issue that can't be done changes nothing" with scenarios {
+  with_plan(small_office, () => {
+    expect run_command("issue plan --under Acme --keys 23") == CommandResult {
+      exit_code: 1,
+      stderr: "keyroom: found 22 of the 23 keys, so none was issued\n",
+    }
+
+    expect run_command("issue plan --under Zed --keys 1")
+      == refused("the plan has no key named Zed")
+    expect run_command("issue plan --under Acme.1 --keys 1")
+      == refused("Acme.1 is a door, and not a master")
+    expect run_command("issue x --under Acme --keys 1") == refused("\"x\": no such file or folder")
+    expect read_file("plan") == small_office and read_file("x") is none
+  })
+}
+
+table Sample | arguments: Str {
+  list       | "list plan"
+  issue      | "issue plan --under Acme --keys 2"
+}
+
+test "two commands at once act as if one ran after the other" (first: Sample, second: Sample)
+    with scenarios {
+  with_plan(small_office, () => check_concurrent(first.arguments, second.arguments))
+}
+
+test "whatever fails, the plan is the old one or the new one" (command: Sample) with scenarios {
+  with_plan(small_office, () => check_all_or_nothing(command.arguments))
 }

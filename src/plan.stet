@@ -139,10 +139,10 @@ pub fn Plan.add_found(edit self, key: Key) {
   }
 }
 
-// Marks a reserved key as issued.
-pub fn Plan.issue(edit self, at: Size) {
+// Marks a reserved key as issued, and returns it.
+pub fn Plan.issue(edit self, at: Size) -> Key {
   require at < @keys.size and @keys[at].is_reserved
-  claim @keys.size == old @keys.size
+  claim @keys.size == old @keys.size and result == @keys[at]
   claim every i, key in old @keys {
     @keys[i] == if i == at { Key { ..key, is_reserved: false } } else { key }
   }
@@ -150,6 +150,7 @@ pub fn Plan.issue(edit self, at: Size) {
   claim @rules == old @rules and @retired == old @retired
 
   @keys[at].is_reserved = false
+  @keys[at]
 }
 
 // The harm that the rules are there to prevent, in the plainest terms. Take any key, and the lock

@@ -17,11 +17,14 @@ table Setting    | word: Str        | example: Str {
   min_difference | "min-difference" | "min-difference 1 by 2"
 }
 
-fn words_in(line: Str) -> List<Text> { line.cut('#').0.words().map(word => copy word) }
+// Some editors put a byte-order mark before the first line.
+fn words_in(line: Str) -> List<Text> {
+  line.trim_prefix("\u{feff}").cut('#').0.words().map(word => copy word)
+}
 
 pub fn parse(text: Str) -> Plan {
   var lines = List<Line>()
-  for index, line in text.trim_prefix("\u{feff}").lines() {
+  for index, line in text.lines() {
     words = words_in(line)
     if not words.is_empty() { lines.push(Line { number: index + 1, words }) }
   }
@@ -174,4 +177,41 @@ fn explain(rules: Rules, key: Key, refusal: Refusal) -> Text {
       "the branches of {name} and {other} overlap: they need different cuts in a position that both share"
     }
   }
+}
+
+// Returns `text` with the changes that were made to its plan. The manager's own lines and comments
+// stay as they are, except that a key loses the word `reserved` once it's issued.
+pub fn updated(text: Str, before: Plan, after: Plan) -> Text {
+  issued = Set.of(after.keys.filter(key => not key.is_reserved).map(key => Text(key.name)))
+  lines = text.split('\n').map(line => {
+    is_now_issued = words_in(line) is ["reserved", _, name, ..] and issued.has(name)
+    if is_now_issued and line.cut_text("reserved") is (indent, some(rest)) {
+      "{indent}{rest.trim_start()}"
+    } else {
+      copy line
+    }
+  })
+
+  var output = lines.join("\n")
+  line_end = if text.contains("\r\n") { "\r\n" } else { "\n" }
+  for key in after.keys[before.keys.size..] {
+    if not output.ends_with("\n") { output.add(line_end) }
+    output.add(key_line(after, key) + line_end)
+  }
+
+  output
+}
+
+fn key_line(plan: Plan, key: Key) -> Text {
+  var line = if key.is_reserved { "reserved " } else { "" }
+  line.add("{key.kind.name} {key.name} {plan.rules.show(key.cuts)}")
+  if plan.master_of(key) is some(master) { line.add(" under {master.name}") }
+  if key.is_master() and key.shares.has(true) {
+    line.add(" shares")
+    for at, is_shared in key.shares {
+      if is_shared { line.add(" {at + 1}") }
+    }
+  }
+
+  line
 }

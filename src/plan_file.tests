@@ -73,3 +73,20 @@ test "a damaged plan is read or refused, with no panic or hang" (position: u16, 
     () => mistake_in(damaged.utf8_lossy()).size,
   )
 }
+
+test "an update keeps the manager's text, and its line ends" {
+  ends = each("\n", "\r\n")
+  text = "{small_office}  reserved  door A 2552 under Acme # reserved in May".replace("\n", ends)
+  before = parse(text)
+  var after = copy before
+  _ = after.issue(5)
+  after.add(Key("Bell", :tenant, [3, 1, 1, 4], before.keys[2], [1], is_reserved: true))
+
+  expected = small_office + """
+      door A 2552 under Acme # reserved in May
+    reserved tenant Bell 3114 under Upstairs shares 1 2
+
+    """
+  expect updated(text, before, before) == text
+  expect updated(text, before, after) == expected.replace("\n", ends)
+}

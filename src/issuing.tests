@@ -1,0 +1,37 @@
+import ./model { random_model }
+import ./plan_file
+import ./samples { small_office }
+
+type Few = Int where 0 <= it <= 12
+
+test "issues keys that keep every rule, or finds too few" (seed: Int, choice: u8, count: Few) {
+  var model = random_model(seed)
+  before = plan_file.parse(model.text())
+  masters = before.keys.filter(key => key.is_master())
+  master = masters[choice % masters.size]
+
+  var plan = copy before
+  outcome = issue(edit plan, master, count) catch _ { [] }
+  for key in plan.keys[before.keys.size..] { model.expect_to_add(key, master.name) }
+
+  doors = outcome.filter(key => not key.is_master())
+  expect doors.size == count or (outcome.is_empty() and model.candidates(master.name).is_empty())
+  expect doors.all(door => master.is_directly_above(door))
+  expect outcome.all(key => plan.keys.has(key) and not before.keys.has(key))
+}
+
+test "reserved keys go first, along with their master" {
+  var plan = plan_file.parse(
+    small_office + """
+      reserved tenant Bell 3114 under Upstairs shares 2
+      reserved door Bell.1 3122 under Bell
+      reserved door Bell.2 3123 under Bell
+      reserved door Hall 3222 under Upstairs
+      """
+  )
+  bell = copy plan.keys[5]
+
+  expect issue(edit plan, bell, 1).map(key => key.name) == ["Bell", "Bell.1"]
+  expect issue(edit plan, bell, 2).map(key => key.name) == ["Bell.2", "Bell.3"]
+  expect plan.keys.filter(key => key.is_reserved).map(key => key.name) == ["Hall"]
+}
