@@ -54,6 +54,20 @@ pub fn for_door(plan: Plan, master: Key) -> Candidates {
   candidates
 }
 
+// For a new master that will share these positions. Its branch has to hold nobody else's key.
+pub fn for_master(plan: Plan, parent: Key, positions: [Size]) -> Candidates {
+  shares = List.filled_by(parent.cuts.size, at => parent.shares[at] or positions.has(at))
+  var candidates = Candidates(plan, parent, shares)
+
+  // It's best to keep the parent's cuts in the doors' own positions, since any other cut there is
+  // one more pin in every lock, and one less depth for the doors.
+  unpinned = candidates.unpinned(parent)
+  like_parent =
+    List.filled_by(shares.size, at => if shares[at] { unpinned[at] } else { only(parent.cuts[at]) })
+  candidates.search([like_parent, unpinned])
+  candidates
+}
+
 // The depths that no master has, in the positions that `master` leaves free.
 fn Candidates.unpinned(self, master: Key) -> List<Depths> {
   List.filled_by(@pinned.size, at => if master.shares[at] { any_depth } else { ~@pinned[at] })
