@@ -85,6 +85,12 @@ pub fn Rules.parse_cuts(self, word: Str) -> Cuts? {
   cuts
 }
 
+// People count positions from 1, and the program from 0.
+pub fn Rules.parse_position(self, word: Str) -> Size? {
+  position = try word.to_int()
+  if 1 <= position <= @cut_count { position - 1 } else { none }
+}
+
 // What goes between the cuts of a key when it's written.
 pub fn Rules.separator(self) -> Str {
   if @deepest > 9 { "-" } else { "" }

@@ -99,7 +99,7 @@ pub fn Key.new(
   name: Name,
   kind: Kind,
   cuts: Cuts,
-  parent: Key?,
+  parent: read Key?,
   positions: [Size] = [],
   is_reserved: Bool = false,
 ) -> Key {

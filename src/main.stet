@@ -3,22 +3,34 @@ import cli
 import io
 import system
 import ./capacity
+import ./cutting { Positive }
 import ./issuing { TooFewKeys }
-import ./keys { Key }
+import ./keys { Key, Name }
 import ./plan { Plan }
 import ./plan_file { Mistake }
 import ./reports
+import ./reserving { TooFewBranches }
 
 // Counts the keys that are left in a master key plan, reserves room for tenants and issues keys.
 data Keyroom { command: Command }
 
 type Command =
-  | count(plan: cli.File, Count)  // show the room that's left in each branch
-  | issue(plan: cli.File, Issue)  // record new door keys, and print them for the locksmith
-  | list(plan: cli.File)          // print every issued key, for the locksmith
+  | count(plan: cli.File, Count)      // show the room that's left in each branch
+  | reserve(plan: cli.File, Reserve)  // set aside a branch for each future tenant
+  | issue(plan: cli.File, Issue)      // record new door keys, and print them for the locksmith
+  | list(plan: cli.File)              // print every issued key, for the locksmith
 
 data Count {
   find: Size = 5000,  // stop after finding N compatible keys in all
+}
+
+data Reserve {
+  tenants: Positive,      // how many tenants
+  keys: Size,             // how many door keys each needs
+  under: List<Text>,      // a master to put them under, in place of all the floors
+  shares: Text?,          // the positions that each tenant's master shares, such as 3,4
+  name: Name = "Tenant",  // what their names begin with
+  dry_run: Bool,          // leave the plan as it is
 }
 
 data Issue {
@@ -29,6 +41,7 @@ data Issue {
 
 Keyroom is cli.Cli { command as "COMMAND" }
 Count is cli.Cli
+Reserve is cli.Cli { under as "--under MASTER", shares as "--shares POSITIONS" }
 Issue is cli.Cli { under as "--under MASTER" }
 
 // A command line that doesn't suit the plan.
@@ -64,7 +77,7 @@ fn change_plan<E>(
   if is_dry_run {
     var plan = load(file)
     return change(edit plan)
-      + "\nThis was a dry run, and nothing is recorded. Don't cut these keys.\n"
+      + "\nThis was a dry run. Nothing is recorded, so no key may be cut from it.\n"
   }
 
   var output = "", saved: Plan? = none
@@ -92,6 +105,40 @@ fn find_master(plan: Plan, name: Str) -> Key {
   key
 }
 
+fn chosen_floors(plan: Plan, names: [Text]) -> List<Key> {
+  if not names.is_empty() {
+    return Set.of(names).keys().map(name => find_master(plan, name))
+  }
+
+  floors = plan.keys.filter(key => key.kind == :floor)
+  if floors.is_empty() {
+    fail BadRequest { message: "the plan has no floors, so name a master with --under" }
+  }
+
+  floors
+}
+
+fn parse_positions(plan: Plan, list: Str) -> List<Size> {
+  list.split(',').map(word => {
+    plan.rules.parse_position(word) else fail BadRequest {
+      message: "--shares takes positions from 1 to {plan.rules.cut_count}, with commas between them",
+    }
+  })
+}
+
+fn reserve(edit plan: Plan, options: Reserve) -> Text {
+  request = reserving.Request {
+    floors: chosen_floors(plan, options.under),
+    tenants: options.tenants,
+    doors: options.keys,
+    positions: if options.shares is some(list) { parse_positions(plan, list) } else { none },
+    name: options.name,
+  }
+
+  tenants = reserving.reserve(edit plan, request)
+  reports.reservations(plan, tenants, options.keys)
+}
+
 fn issue(edit plan: Plan, options: Issue) -> Text {
   master = find_master(plan, options.under)
   issued = issuing.issue(edit plan, master, options.keys)
@@ -105,6 +152,8 @@ fn run(command: Command) -> Text {
       plan = load(file)
       reports.capacity_table(plan, capacity.survey(plan, options.find))
     }
+    :reserve(file, options) =>
+      change_plan(file, options.dry_run, (edit plan) => reserve(edit plan, options))
     :issue(file, options) =>
       change_plan(file, options.dry_run, (edit plan) => issue(edit plan, options))
     :list(file) => {
@@ -127,6 +176,18 @@ fn main() -> u8 {
       BadRequest(e) => report_error(bad_input, e.message)
       TooFewKeys(e) =>
         report_error(no_room, "found {e.found} of the {e.wanted} keys, so none was issued")
+      TooFewBranches(e) => {
+        outlook = if e.is_impossible {
+          "There are too few candidates for them all"
+        } else {
+          "Another layout might fit more"
+        }
+
+        report_error(
+          no_room,
+          "found room for {e.found} of the {e.wanted} tenants, so nothing was reserved. {outlook}",
+        )
+      }
       Mistake(e) => {
         place = if e.line_number is some(number) {
           "line {number} of the plan"

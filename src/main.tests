@@ -76,7 +76,7 @@ test "issue records the keys that it prints, and never repeats one" with scenari
     """
   with_plan(small_office, () => {
     dry_run = run_command("issue plan --under Acme --keys 2 --dry-run").stdout
-    expect dry_run.starts_with(expected) and dry_run.contains("nothing is recorded")
+    expect dry_run.starts_with(expected) and dry_run.contains("Nothing is recorded")
     expect read_file("plan") == small_office
 
     expect run_command("issue plan --under Acme --keys 2") == CommandResult { stdout: expected }
@@ -106,9 +106,57 @@ test "an issue that can't be done changes nothing" with scenarios {
   })
 }
 
+test "reserve sets branches aside, and issue hands out their keys later" with scenarios {
+  expected = """
+    Tenant    Under     Shares
+    Tenant-1  Ground    21**
+    Tenant-2  Upstairs  31**
+
+    The plan has room for 2 tenants, each with a master and 1 door key.
+
+    """
+  with_plan(small_office, () => {
+    command = "reserve plan --tenants 2 --keys 1 --shares 2"
+    expect run_command("{command} --dry-run").stdout.starts_with(expected)
+    expect read_file("plan") == small_office
+
+    expect run_command(command) == CommandResult { stdout: expected }
+    expect run_command("issue plan --under Tenant-2 --keys 1").exit_code == 0
+    expect read_file("plan") == small_office + """
+      reserved tenant Tenant-1 2114 under Ground shares 1 2
+      reserved door Tenant-1.1 2121 under Tenant-1
+      tenant Tenant-2 3114 under Upstairs shares 1 2
+      door Tenant-2.1 3121 under Tenant-2
+
+      """
+  })
+}
+
+test "reserve says whether the tenants surely don't fit, or just weren't fitted" with scenarios {
+  with_plan(small_office, () => {
+    found = "keyroom: found room for 4 of the 5 tenants, so nothing was reserved."
+    command = "reserve plan --under Ground --under Ground --shares 2 --tenants 5"
+    expect run_command("{command} --keys 9")
+      == CommandResult { exit_code: 1, stderr: "{found} Another layout might fit more\n" }
+    expect run_command("{command} --keys 40").stderr.ends_with("too few candidates for them all\n")
+    expect read_file("plan") == small_office
+  })
+}
+
+test "reserve refuses options that don't suit the plan" with scenarios {
+  with_plan(small_office.replace("floor ", "master"), () => {
+    command = "reserve plan --tenants 1 --keys 1"
+    expect run_command(command) == refused("the plan has no floors, so name a master with --under")
+    expect run_command("{command} --under Ground --shares {each("0", "5", "2,")}")
+      == refused("--shares takes positions from 1 to 4, with commas between them")
+    expect run_command("{command} --under Ground --name 'a b'").exit_code == 2
+  })
+}
+
 table Sample | arguments: Str {
   list       | "list plan"
   issue      | "issue plan --under Acme --keys 2"
+  reserve    | "reserve plan --tenants 2 --keys 2"
 }
 
 test "two commands at once act as if one ran after the other" (first: Sample, second: Sample)

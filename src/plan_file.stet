@@ -145,11 +145,8 @@ fn parse_shares(rules: Rules, line: Line, words: [Text]) -> List<Size> {
   }
 
   words[1..].map(word => {
-    if word.to_int() is some(position) and 1 <= position <= rules.cut_count {
-      return Size(position - 1)
-    }
-
-    fail line.mistake("{word} isn't a position from 1 to {rules.cut_count}")
+    rules.parse_position(word)
+      else fail line.mistake("{word} isn't a position from 1 to {rules.cut_count}")
   })
 }
 

@@ -17,11 +17,18 @@ fn pinning(key: Key) -> Text {
   stacks.join(" ")
 }
 
+fn master_name(plan: Plan, key: Key) -> Text { plan.master_of(key)?.name else "-" }
+
 pub fn locksmith_list(plan: Plan, keys: [Key]) -> Text {
   var rows: List<List<Text>> = [["Key", "Kind", "Cuts", "Master", "Lock accepts"]]
   for key in keys {
-    master = plan.master_of(key)?.name else "-"
-    rows.push([key.name, key.kind.name, plan.rules.show(key.cuts), master, pinning(key)])
+    rows.push([
+      key.name,
+      key.kind.name,
+      plan.rules.show(key.cuts),
+      master_name(plan, key),
+      pinning(key),
+    ])
   }
 
   unicode.format_table(rows, [])
@@ -79,6 +86,16 @@ pub fn capacity_table(plan: Plan, branches: [Branch]) -> Text {
   }
 
   text
+}
+
+pub fn reservations(plan: Plan, tenants: [Key], doors: Int) -> Text {
+  var rows: List<List<Text>> = [["Tenant", "Under", "Shares"]]
+  for tenant in tenants {
+    rows.push([tenant.name, master_name(plan, tenant), pattern(plan.rules, tenant)])
+  }
+
+  summary = "The plan has room for {tenants.size.with_noun("tenant")}, each with a master and {doors.with_noun("door key")}."
+  "{unicode.format_table(rows, [])}\n{summary}\n"
 }
 
 // One line for each retired key that still opens a lock of the plan.
