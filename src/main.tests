@@ -167,3 +167,11 @@ test "two commands at once act as if one ran after the other" (first: Sample, se
 test "whatever fails, the plan is the old one or the new one" (command: Sample) with scenarios {
   with_plan(small_office, () => check_all_or_nothing(command.arguments))
 }
+
+test "whatever fails, a key is only printed once it's recorded" with scenarios {
+  with_plan(small_office, () => {
+    outcome = simulate(() => run_command("issue plan --under Acme --keys 1"))
+    is_recorded = read_file("plan") == "{small_office}door Acme.2 2521 under Acme\n"
+    expect is_recorded or (outcome.stdout.is_empty() and outcome.exit_code != 0)
+  })
+}
