@@ -35,6 +35,8 @@ pub fn Key.is_above(self, other: Key) -> Bool { other.masters.has(@cuts) }
 pub fn Key.chain(self) -> List<Cuts> { @masters + [@cuts] }
 
 pub fn Key.is_directly_above(self, other: Key) -> Bool {
+  claim result == (other.masters == @masters + [@cuts])
+
   other.masters.size == @masters.size + 1
     and other.masters[@masters.size] == @cuts
     and other.masters[..@masters.size] == @masters

@@ -26,8 +26,12 @@ spec fn respects(rules: Rules, a: Key, b: Key) -> Bool {
   a.name != b.name
     and a.cuts != b.cuts
     and rules.tells_apart(a.cuts, b.cuts)
-    and (if a.is_above(b) { a.encloses(b) } else { not b.lock_accepts(a.cuts) })
-    and (not are_rival_masters(a, b) or a.is_disjoint_from(b))
+    and (if b.masters.has(a.cuts) { a.encloses(b) } else { not b.lock_accepts(a.cuts) })
+    and (a.is_disjoint_from(b) or may_overlap(a, b))
+}
+
+spec fn may_overlap(a: Key, b: Key) -> Bool {
+  a.kind == :door or b.kind == :door or b.masters.has(a.cuts) or a.masters.has(b.cuts)
 }
 
 spec fn is_clear_of(rules: Rules, retired: [Cuts], key: Key) -> Bool {
@@ -90,7 +94,9 @@ pub fn Plan.master_of(self, key: Key) -> read Key? {
 }
 
 spec fn Plan.has_master_of(self, key: Key) -> Bool {
-  any master in @keys { master.is_master() and master.is_directly_above(key) }
+  any master in @keys {
+    master.kind != :door and key.masters == master.masters + [master.cuts]
+  }
 }
 
 pub spec fn Plan.has_room_for(self, key: Key) -> Bool {
