@@ -3,13 +3,12 @@ import cli
 import io
 import system
 import ./capacity
-import ./cutting { Positive }
 import ./issuing { TooFewKeys }
 import ./keys { Key, Name }
 import ./plan { Plan }
 import ./plan_file { Mistake }
 import ./reports
-import ./reserving { TooFewBranches }
+import ./reserving { TenantCount, TooFewBranches }
 
 // Counts the keys that are left in a master key plan, reserves room for tenants and issues keys.
 data Keyroom { command: Command }
@@ -25,7 +24,7 @@ data Count {
 }
 
 data Reserve {
-  tenants: Positive,      // how many tenants
+  tenants: TenantCount,   // how many tenants
   keys: Size,             // how many door keys each needs
   under: List<Text>,      // a master to put them under, in place of all the floors
   shares: Text?,          // the positions that each tenant's master shares, such as 3,4

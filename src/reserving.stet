@@ -1,14 +1,16 @@
 // Sets aside a branch for each future tenant. The tenant's keys are chosen now and kept in the
 // plan, since keys that are issued later next door could otherwise use up the branch's room.
 import ./candidates
-import ./cutting { Cuts, Positive }
+import ./cutting { Cuts }
 import ./keys { Key, Name }
 import ./naming { Namer }
 import ./plan { Plan }
 
+pub type TenantCount = Int where it >= 1
+
 pub data Request {
   floors: List<Key>,  // the masters to spread the tenants over, each listed once
-  tenants: Positive,
+  tenants: TenantCount,
   doors: Size,             // for each tenant, besides its master
   positions: List<Size>?,  // what a tenant's master shares, or none to leave that to the search
   name: Name,
@@ -16,7 +18,7 @@ pub data Request {
 
 pub data TooFewBranches {
   found: Size,
-  wanted: Size,
+  wanted: TenantCount,
   is_impossible: Bool,  // whether there aren't even enough candidates
 }
 

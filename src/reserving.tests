@@ -50,7 +50,7 @@ fn three_floors(difference: Str) -> Plan {
     """)
 }
 
-fn request_for(plan: Plan, tenants: Positive, doors: Size) -> Request {
+fn request_for(plan: Plan, tenants: TenantCount, doors: Size) -> Request {
   Request { floors: copy plan.keys[1..4], tenants, doors, positions: none, name: "Tenant" }
 }
 
