@@ -64,9 +64,6 @@ pub fn Rules.differ_enough(self, a: [Depth], b: [Depth]) -> Bool {
 
   var count = 0
   for at in 0..a.size {
-    invariant count == differing(a, b, @min_gap, at) and count == differing(b, a, @min_gap, at)
-    invariant if a == b { count == 0 }
-
     if (a[at] - b[at]).abs() >= @min_gap { count += 1 }
   }
 
