@@ -2,7 +2,7 @@
 import server/scenarios {
   CommandResult, check_all_or_nothing, check_concurrent, read_file, run_command, write_file,
 }
-import ./samples { small_office }
+import ./samples { example_office, small_office }
 
 fn with_plan(plan: Str, scene: fn()) {
   scenarios.run(main, autostart: false, files: [("plan", plan)], scene)
@@ -103,6 +103,112 @@ test "an issue that can't be done changes nothing" with scenarios {
       == refused("Acme.1 is a door, and not a master")
     expect run_command("issue x --under Acme --keys 1") == refused("\"x\": no such file or folder")
     expect read_file("plan") == small_office and read_file("x") is none
+  })
+}
+
+// Runs count, and returns Reserved plus Compatible from this master's row.
+fn allowance_of(master: Str) -> Int {
+  table = run_command("count plan").stdout.replace(",", "").replace("+", "")
+  for line in table.lines() {
+    if line.words().list() is [name, _, _, reserved, _, compatible] and name == master {
+      return (reserved.to_int() else panic("{line}")) + (compatible.to_int() else panic("{line}"))
+    }
+  }
+
+  panic("count has no row for {master}")
+}
+
+fn run_issue(master: Str, keys: Int) -> CommandResult {
+  run_command("issue plan --under {master} --keys {keys}")
+}
+
+test "a tenant still gets its allowance after its floor has taken keys" with scenarios {
+  with_plan(example_office, () => {
+    expect run_command("reserve plan --tenants 3 --keys 8").exit_code == 0
+    allowance = allowance_of("Tenant-1")
+    expect allowance >= 9
+    expect run_issue("Floor-1", 12).exit_code == 0
+    expect run_issue("Tenant-1", allowance).exit_code == 0
+  })
+}
+
+test "a floor gets its whole allowance at once" with scenarios {
+  with_plan(example_office.replace("min-difference 1 by 2", "min-difference 2"), () => {
+    expect allowance_of("Floor-1") == 688
+    expect run_issue("Floor-1", 688).exit_code == 0
+  })
+}
+
+fn tiny_office(building: Str, ground: Str, acme: Str) -> Text {
+  """
+    cuts 4
+    depths 1-3
+    max-step 1
+    min-difference 1
+    master Building {building} shares 1
+    floor Ground {ground} under Building shares 2
+    tenant Acme {acme} under Ground shares 3
+
+    """
+}
+
+const count_legend = """
+  Each row counts door keys directly under that master.
+  Candidates could each be issued alone, but they rule one another out.
+  Compatible keys were found to fit all together, across every branch.
+
+  """
+
+test "keys taken one at a time leave another branch its last key" with scenarios {
+  table = """
+    Branch    Shares  Issued  Reserved  Candidates  Compatible
+    Building  1***         0         0           3           2
+      Ground  12**         0         0           1           0
+        Acme  122*         0         0           1           1
+    Total                  0         0           5           3
+
+    """
+  heading = "Key         Kind  Cuts  Master    Lock accepts\n"
+  with_plan(tiny_office("1233", "1212", "1222"), () => {
+    expect run_command("count plan") == CommandResult { stdout: "{table}\n{count_legend}" }
+    expect run_issue("Building", 1)
+      == CommandResult { stdout: "{heading}Building.1  door  1111  Building  1 1/2 1/3 1/3\n" }
+    expect run_issue("Building", 1)
+      == CommandResult { stdout: "{heading}Building.2  door  1123  Building  1 1/2 2/3 3\n" }
+    expect run_issue("Acme", 1) == CommandResult {
+      stdout: "Key     Kind  Cuts  Master  Lock accepts\nAcme.1  door  1221  Acme    1 2 1/2/3 1/2/3\n",
+    }
+
+    expect run_issue("Building", 1) == CommandResult {
+      exit_code: 1,
+      stderr: "keyroom: found 0 of the 1 keys, so none was issued\n",
+    }
+  })
+}
+
+test "keys taken all at once leave another branch its last key" with scenarios {
+  table = """
+    Branch    Shares  Issued  Reserved  Candidates  Compatible
+    Building  2***         0         0           7           4
+      Ground  22**         0         0           2           0
+        Acme  222*         0         0           1           1
+    Total                  0         0          10           5
+
+    """
+  issued = """
+    Key         Kind  Cuts  Master    Lock accepts
+    Building.1  door  2112  Building  2 1/2 1/3 2/3
+    Building.2  door  2123  Building  2 1/2 2/3 3
+    Building.3  door  2323  Building  2 2/3 2/3 3
+    Building.4  door  2332  Building  2 2/3 3 2/3
+
+    """
+  with_plan(tiny_office("2233", "2211", "2221"), () => {
+    expect run_command("count plan") == CommandResult { stdout: "{table}\n{count_legend}" }
+    expect run_issue("Building", 4) == CommandResult { stdout: issued }
+    expect run_issue("Acme", 1) == CommandResult {
+      stdout: "Key     Kind  Cuts  Master  Lock accepts\nAcme.1  door  2222  Acme    2 2 1/2/3 1/2/3\n",
+    }
   })
 }
 

@@ -14,3 +14,5 @@ pub const small_office = """
   retired 2536
 
   """
+
+pub const example_office: Str = embed "../examples/office.plan"
