@@ -1,3 +1,5 @@
+import random
+import ./capacity
 import ./model { random_model }
 import ./plan_file
 import ./samples { small_office }
@@ -18,6 +20,41 @@ test "issues keys that keep every rule, or finds too few" (seed: Int, choice: u8
   expect doors.size == count or (outcome.is_empty() and model.candidates(master.name).is_empty())
   expect doors.all(door => master.is_directly_above(door))
   expect outcome.all(key => plan.keys.has(key) and not before.keys.has(key))
+}
+
+// Reserved plus Compatible, in one row of a count.
+fn allowance(plan: Plan, branch: capacity.Branch) -> Int {
+  reserved = plan.keys.count(key => {
+    key.is_reserved and not key.is_master() and branch.master.is_directly_above(key)
+  })
+
+  reserved + branch.found.size
+}
+
+test "every branch gets its whole allowance, in any order and in batches of any size" (
+  seed: Int,
+  order_seed: Int,
+  max_found: u8,
+) {
+  var model = random_model(seed), rng = random.new(order_seed)
+  var plan = plan_file.parse(model.text())
+  var owed =
+    capacity.survey(plan, max_found).map(branch => (branch.master, allowance(plan, branch)))
+  owed.retain(((_, left)) => left > 0)
+
+  while not owed.is_empty() {
+    (master, left) = owed.remove(rng.below(owed.size))
+    count = match rng.below(3) {
+      0 => 1
+      1 => left
+      else => 1 + rng.below(left)
+    }
+
+    known = plan.keys.size
+    expect issue(edit plan, master, count).count(key => not key.is_master()) == count
+    for key in plan.keys[known..] { model.expect_to_add(key, master.name) }
+    if count < left { owed.push((master, left - count)) }
+  }
 }
 
 test "reserved keys go first, along with their master" {
