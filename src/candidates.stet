@@ -54,6 +54,19 @@ pub fn for_door(plan: Plan, master: Key) -> Candidates {
   candidates
 }
 
+// Adds to these new doors of a master until there are `count`, or no more fit.
+pub fn more_doors(plan: Plan, master: Key, take doors: List<Cuts>, count: Size) -> List<Cuts> {
+  var search = for_door(plan, master)
+  for cuts in doors { search.avoid(Key(master.name, :door, cuts, master)) }
+  while doors.size < count {
+    cuts = search.next() else break
+    search.avoid(Key(master.name, :door, cuts, master))
+    doors.push(cuts)
+  }
+
+  doors
+}
+
 // For a new master that will share these positions. Its branch has to hold nobody else's key.
 pub fn for_master(plan: Plan, parent: Key, positions: [Size]) -> Candidates {
   shares = List.filled_by(parent.cuts.size, at => parent.shares[at] or positions.has(at))

@@ -51,7 +51,7 @@ test "every branch gets its whole allowance, in any order and in batches of any 
     }
 
     known = plan.keys.size
-    expect issue(edit plan, master, count).count(key => not key.is_master()) == count
+    expect issue(edit plan, master, count, max_found).count(key => not key.is_master()) == count
     for key in plan.keys[known..] { model.expect_to_add(key, master.name) }
     if count < left { owed.push((master, left - count)) }
   }

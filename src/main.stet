@@ -20,7 +20,7 @@ type Command =
   | list(plan: cli.File)              // print every issued key, for the locksmith
 
 data Count {
-  find: Size = 5000,  // stop after finding N compatible keys in all
+  find: Size = capacity.default_max_found,  // stop after finding N compatible keys in all
 }
 
 data Reserve {

@@ -95,20 +95,10 @@ const patience = 200
 fn Floor.find_branch(edit self, plan: Plan, request: Request) -> (Key, List<Cuts>)? {
   for _ in 0..patience {
     tenant = Key(request.name, :tenant, try @search.next(), @master, @positions, is_reserved: true)
-    if find_doors(plan, tenant, request.doors) is some(doors) { return (tenant, doors) }
+    doors = candidates.more_doors(plan, tenant, [], request.doors)
+    if doors.size == request.doors { return (tenant, doors) }
     @search.avoid_branch(tenant)
   }
 
   none
-}
-
-fn find_doors(plan: Plan, tenant: Key, count: Size) -> List<Cuts>? {
-  var search = candidates.for_door(plan, tenant), doors = List<Cuts>()
-  while doors.size < count {
-    cuts = try search.next()
-    search.avoid(Key(tenant.name, :door, cuts, tenant))
-    doors.push(cuts)
-  }
-
-  doors
 }
