@@ -2,7 +2,7 @@ import random
 import ./capacity
 import ./model { random_model }
 import ./plan_file
-import ./samples { small_office }
+import ./samples { example_office, small_office }
 
 type Few = Int where 0 <= it <= 12
 
@@ -55,6 +55,23 @@ test "every branch gets its whole allowance, in any order and in batches of any 
     for key in plan.keys[known..] { model.expect_to_add(key, master.name) }
     if count < left { owed.push((master, left - count)) }
   }
+}
+
+test "a branch that goes over its allowance gets what a search of its own would find" (seed: Int) {
+  before = plan_file.parse(random_model(seed).text())
+  for master in before.keys.filter(key => key.is_master()) {
+    count = candidates.more_doors(before, master, [], 9999).size
+    var plan = copy before
+    expect issue(edit plan, master, count).count(key => not key.is_master()) == count
+  }
+}
+
+test "a branch can go over its allowance, though a search of its own would find less" {
+  var plan = plan_file.parse(example_office.replace("min-difference 1 by 2", "min-difference 2"))
+  floor = copy plan.keys[1]
+  expect capacity.survey(plan, capacity.default_max_found)[1].found.size == 688
+  expect candidates.more_doors(plan, floor, [], 9999).size < 688
+  expect issue(edit plan, floor, 689).size == 689
 }
 
 test "reserved keys go first, along with their master" {
