@@ -1,20 +1,7 @@
 # Notes
 
 ## Open questions about the spec
-- **What is the "difference" between two keys?** It could be how many cuts differ, or how far one
-  cut differs. A plan can ask for either or both: `min-difference 2 by 3` means at least 2 cuts
-  that each differ by at least 3 depths. A sum of the depth differences can't be asked for.
-- **When does a key open a door?** We take an ordinary pin tumbler, pinned for the door's own key
-  and for every master above it. It also opens for any mix of those keys' cuts. Worn keys,
-  sidebars and doors that two tenants share aren't described, so they aren't modeled.
-- **Must the depths in one pin stack be a minimum apart?** The spec limits only neighboring cuts and
-  whole keys, so a lock may have to accept depths 1 and 2 in one stack. Some locks can't take a pin
-  that thin, so the locksmith's list shows each stack.
-- **Is it enough not to reissue a retired key?** We assume that a retired key may still be in
-  someone's pocket. So a new key also keeps the minimum difference from it, and a new door doesn't
-  open for it.
-- **What if the keys that are already out break the rules?** The plan is refused, with the line at
-  fault. If it's only that a retired key opens a door that's in use, there's a warning instead.
+None.
 
 ## Rules that must always hold
 1. No key opens a door outside its own group.
@@ -24,8 +11,20 @@
 5. A key has its masters' cuts in the positions that they share.
 6. A count of candidates is exact, and is never passed off as the number of keys that fit together.
 7. What's reserved for a tenant stays theirs, and no key is handed out without being recorded.
+8. Keys that `count` says fit together can all be issued, in any order. README.md gives the terms.
 
 ## Other rules
+- The difference between two keys is a number of cuts that each differ by enough depths. A sum of
+  the depth differences can't be asked for.
+- A lock is an ordinary pin tumbler. Worn keys, sidebars and doors that two tenants share aren't
+  modeled.
+- The depths in one pin stack needn't be any distance apart, so a lock may have to accept 1 and 2.
+- A retired key may still be in someone's pocket, so a new key keeps the minimum difference from it.
+- A plan whose existing keys break the rules is refused, with the line at fault. If it's only that a
+  retired key opens a door that's in use, there's a warning instead.
+- Among branches with equally many doors, the one on the earlier line of the plan has the next turn.
+- Past its allowance, a branch takes whatever fits beside the keys that `count` found for it. If
+  that's too few, it searches afresh without them. A refusal gives the larger of the two numbers.
 - Every master is treated as having a lock of its own, since a key that opened it would open every
   door below it.
 - A sub-master shares all the positions that its own master does, whether or not its line says so.
