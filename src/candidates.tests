@@ -1,4 +1,4 @@
-import ./model { random_model }
+import ./random_plans { random_model }
 import ./plan_file
 
 test "the count is what the model gets by trying every row" (seed: Int) {
@@ -17,11 +17,4 @@ test "the search can reach every candidate, and nothing else" (seed: Int) {
     while candidates.next() is some(cuts) { reached.add(cuts.map(depth => Int(depth))) }
     expect reached == Set.of(model.candidates(master.name))
   }
-}
-
-test "the model's plans are varied enough to mean something" {
-  models = List.filled_by(40, seed => random_model(seed))
-  expect models.count(model => model.keys.size >= 5) >= 10
-  expect models.count(model => model.keys.any(key => key.parent is some(name) and name != "Top"))
-    >= 10
 }

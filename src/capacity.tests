@@ -1,4 +1,4 @@
-import ./model { random_model }
+import ./random_plans { random_model }
 import ./plan_file
 
 test "the keys found fit together, and leave room for more only where it says" (

@@ -1,6 +1,6 @@
 import random
 import ./capacity
-import ./model { random_model }
+import ./random_plans { random_model }
 import ./plan_file
 import ./samples { example_office, small_office }
 

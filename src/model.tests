@@ -1,19 +1,22 @@
-// A slow and obvious model of a key plan, written from SPEC.md. It calls none of the program.
-import random
+// A slow and obvious model of a key plan, written from SPEC.md and NOTES.md. It calls none of the
+// program.
 import ./keys { Key }
 
 pub data ModelKey {
   name: Text,
   cuts: List<Int>,
   parent: Text?,
+  kind: Text = "door",
   shares: List<Int> = [],  // counted from 1
-  is_door: Bool = true,
   is_reserved: Bool = false,
 }
 
+pub fn ModelKey.is_door(self) -> Bool { @kind == "door" }
+
 pub data Model {
   cut_count: Int,
-  deepest: Int,  // depths start at 1
+  shallowest: Int,
+  deepest: Int,
   max_step: Int,
   min_differing: Int,
   min_gap: Int,
@@ -22,18 +25,19 @@ pub data Model {
 }
 
 pub fn Model.every_row(self) -> List<List<Int>> {
-  List.filled_by(@deepest.pow(@cut_count), n => {
-    List.filled_by(@cut_count, at => 1 + n / @deepest.pow(at) % @deepest)
+  depths = @deepest - @shallowest + 1
+  List.filled_by(depths.pow(@cut_count), n => {
+    List.filled_by(@cut_count, at => @shallowest + n / depths.pow(at) % depths)
   })
 }
 
 // The key itself, and then each master above it.
-fn Model.line_of(self, key: ModelKey) -> List<ModelKey> {
+pub fn Model.line_of(self, key: ModelKey) -> List<ModelKey> {
   parent = @keys.first_where(other => key.parent == other.name) else return [key]
   [key] + @line_of(parent)
 }
 
-fn opens(cuts: [Int], pinned_for: [ModelKey]) -> Bool {
+pub fn opens(cuts: [Int], pinned_for: [ModelKey]) -> Bool {
   every at in 0..cuts.size { pinned_for.any(key => key.cuts[at] == cuts[at]) }
 }
 
@@ -46,23 +50,47 @@ fn in_branch(cuts: [Int], line: [ModelKey]) -> Bool {
   line.all(master => master.shares.all(at => cuts[at - 1] == master.cuts[at - 1]))
 }
 
-// Whether a key that isn't in the model yet could be made.
-pub fn Model.permits(self, key: ModelKey) -> Bool {
+// A key that's out already may be near a retired one, or have a lock that it opens.
+pub fn Model.can_retire_beside(self, lost: [Int], key: ModelKey) -> Bool {
+  if not key.is_reserved { return lost != key.cuts }
+  @differ(key.cuts, lost) and not opens(lost, @line_of(key))
+}
+
+// Whether the file could hold this key too. A door there may lie in another master's branch.
+pub fn Model.tolerates(self, key: ModelKey) -> Bool {
   cuts = key.cuts
   line = @line_of(key)
-  if cuts.size != @cut_count or cuts.any(depth => depth < 1 or depth > @deepest) { return false }
+  if cuts.size != @cut_count or cuts.any(depth => depth < @shallowest or depth > @deepest) {
+    return false
+  }
+
   if any at in 1..cuts.size { (cuts[at] - cuts[at - 1]).abs() > @max_step } { return false }
   if not in_branch(cuts, line) { return false }
-  if @retired.any(lost => not @differ(cuts, lost) or opens(lost, line)) { return false }
+  if not @retired.all(lost => @can_retire_beside(lost, key)) { return false }
 
   @keys.all(other => {
     other_line = @line_of(other)
     if not @differ(cuts, other.cuts) or opens(cuts, other_line) { return false }
     if line.has(other) { return true }
     if opens(other.cuts, line) { return false }
-    if key.is_door { return other.is_door or not in_branch(cuts, other_line) }
-    if other.is_door { return not in_branch(other.cuts, line) }
-    not @every_row().any(row => in_branch(row, line) and in_branch(row, other_line))
+    key.is_door()
+      or other.is_door()
+      or not @every_row().any(row => in_branch(row, line) and in_branch(row, other_line))
+  })
+}
+
+// Whether the program could make this key.
+pub fn Model.permits(self, key: ModelKey) -> Bool {
+  if not @tolerates(ModelKey { ..key, is_reserved: true }) { return false }
+
+  line = @line_of(key)
+  @keys.all(other => {
+    if line.has(other) or key.is_door() == other.is_door() { return true }
+    if key.is_door() {
+      not in_branch(key.cuts, @line_of(other))
+    } else {
+      not in_branch(other.cuts, line)
+    }
   })
 }
 
@@ -72,15 +100,14 @@ pub fn Model.candidates(self, master: Str) -> List<List<Int>> {
 
 // Adds a key that the program made, and fails the test unless it keeps every rule.
 pub fn Model.expect_to_add(edit self, made: Key, parent: Str) {
-  is_door = made.kind == :door
   key = ModelKey {
     name: made.name,
     cuts: made.cuts.map(depth => Int(depth)),
     parent,
+    kind: made.kind.name,
     shares: List
       .filled_by(@cut_count, at => at + 1)
-      .filter(at => not is_door and made.shares[at - 1]),
-    is_door,
+      .filter(at => made.kind != :door and made.shares[at - 1]),
     is_reserved: made.is_reserved,
   }
 
@@ -90,49 +117,21 @@ pub fn Model.expect_to_add(edit self, made: Key, parent: Str) {
 
 fn joined(numbers: [Int], separator: Str) -> Text { numbers.map(n => "{n}").join(separator) }
 
+pub fn Model.written(self, cuts: [Int]) -> Text {
+  joined(cuts, if @deepest > 9 or cuts.any(depth => depth > 9) { "-" } else { "" })
+}
+
 pub fn Model.text(self) -> Text {
-  var text = "cuts {@cut_count}\ndepths 1-{@deepest}\nmax-step {@max_step}\n"
+  var text = "cuts {@cut_count}\ndepths {@shallowest}-{@deepest}\nmax-step {@max_step}\n"
   text.add("min-difference {@min_differing} by {@min_gap}\n")
-  for cuts in @retired { text.add("retired {joined(cuts, "")}\n") }
+  for cuts in @retired { text.add("retired {@written(cuts)}\n") }
   for key in @keys {
     if key.is_reserved { text.add("reserved ") }
-    text.add("{if key.is_door { "door" } else { "floor" }} {key.name} {joined(key.cuts, "")}")
+    text.add("{key.kind} {key.name} {@written(key.cuts)}")
     if key.parent is some(parent) { text.add(" under {parent}") }
     if not key.shares.is_empty() { text.add(" shares {joined(key.shares, " ")}") }
     text.add("\n")
   }
 
   text
-}
-
-// A small plan with a top master named Top, and a random tree of keys below it.
-pub fn random_model(seed: Int) -> Model {
-  var rng = random.new(seed)
-  var model = Model {
-    cut_count: 3 + rng.below(2),
-    deepest: 3 + rng.below(3),
-    max_step: 1 + rng.below(4),
-    min_differing: 1 + rng.below(3) / 2,
-    min_gap: 1 + rng.below(3) / 2,
-  }
-
-  rows = model.every_row()
-  model.keys.push(ModelKey { name: "Top", cuts: rows[0], parent: none, is_door: false })
-  for _ in 0..rng.below(3) { model.retired.push(rows[1 + rng.below(rows.size - 1)]) }
-  for number in 0..rng.below(60) {
-    masters = model.keys.filter(key => not key.is_door)
-    is_door = rng.chance(0.4)
-    key = ModelKey {
-      name: "K{number}",
-      cuts: rows[rng.below(rows.size)],
-      parent: masters[rng.below(masters.size)].name,
-      shares: if is_door { [] } else { [1 + rng.below(model.cut_count)] },
-      is_door,
-      is_reserved: rng.chance(0.3),
-    }
-
-    if model.permits(key) { model.keys.push(key) }
-  }
-
-  model
 }

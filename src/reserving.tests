@@ -1,5 +1,5 @@
 import ./issuing
-import ./model { random_model }
+import ./random_plans { random_model }
 import ./plan_file
 
 type Few = Int where 0 <= it <= 3

@@ -1,0 +1,134 @@
+// Draws plans of every shape that a file can hold, but small enough to try each row of cuts.
+import random { Rng }
+import ./model { Model, ModelKey, opens }
+
+// Each number of cuts, with the most depths that keep it to about 1,000 rows. Those that make the
+// richest trees are listed twice.
+const shapes = [(1, 64), (2, 25), (3, 9), (3, 9), (4, 5), (4, 5), (5, 4), (5, 4), (6, 3), (9, 2)]
+
+// Each number of the range is less likely than the one before it.
+fn mostly_low(edit rng: Rng, low: Int, high: Int) -> Int {
+  var number = low
+  while number < high and rng.chance(0.3) { number += 1 }
+  number
+}
+
+fn random_rules(edit rng: Rng) -> Model {
+  (cut_count, most_depths) = shapes[rng.below(shapes.size)]
+  span = max(rng.between(1, most_depths - 1), rng.between(1, most_depths - 1))
+
+  // The depths may reach either end of what's allowed, or go from one digit to two.
+  shallowest = min([0, 1, max(9 - rng.below(span + 1), 0), 63][rng.below(4)], 63 - span)
+  Model {
+    cut_count,
+    shallowest,
+    deepest: shallowest + span,
+    max_step: if rng.chance(0.05) { 0 } else { rng.between(1, span + 1) },
+    min_differing: mostly_low(edit rng, 1, cut_count),
+    min_gap: mostly_low(edit rng, 1, span),
+  }
+}
+
+// Most rows keep to the step, so that enough of them can be cut.
+fn random_cuts(edit rng: Rng, model: Model) -> List<Int> {
+  step = if rng.chance(0.9) { model.max_step } else { 63 }
+  var cuts = List.filled(1, rng.between(model.shallowest, model.deepest))
+  while cuts.size < model.cut_count {
+    last = cuts[cuts.size - 1]
+    cuts.push(rng.between(max(last - step, model.shallowest), min(last + step, model.deepest)))
+  }
+
+  cuts
+}
+
+// Most masters share the first position that's still free, which lets them stand side by side.
+fn random_shares(edit rng: Rng, model: Model, masters: [ModelKey]) -> List<Int> {
+  positions = List.filled_by(model.cut_count, at => at + 1)
+  first_free = positions.first_where(at => not masters.any(master => master.shares.has(at))) else 1
+  var shares = List<Int>()
+  for position in positions {
+    usual = if masters.is_empty() { 0.4 } else { 0.8 }
+    if rng.chance(if position == first_free { usual } else { 0.12 }) { shares.push(position) }
+  }
+
+  shares
+}
+
+// One more key for the model, which may well break its rules.
+pub fn random_key(edit rng: Rng, model: Model) -> ModelKey {
+  parent = if rng.chance(0.1) { none } else { rng.choice(model.keys.filter(k => not k.is_door())) }
+  masters = if parent is some(master) { model.line_of(master) } else { [] }
+  is_door = parent is not none and rng.chance(0.4)
+
+  var cuts = random_cuts(edit rng, model)
+  if rng.chance(0.9) {
+    for master in masters {
+      for position in master.shares { cuts[position - 1] = master.cuts[position - 1] }
+    }
+  }
+
+  ModelKey {
+    name: "K{model.keys.size}",
+    cuts,
+    parent: parent?.name,
+    kind: if is_door { "door" } else { ["master", "floor", "tenant"][rng.below(3)] },
+    shares: if is_door { [] } else { random_shares(edit rng, model, masters) },
+    is_reserved: rng.chance(0.3),
+  }
+}
+
+// A key to retire. It may open a lock that's in use, or have been cut under other limits.
+fn random_lost_key(edit rng: Rng, model: Model) -> List<Int> {
+  var cuts = random_cuts(edit rng, model)
+  if rng.chance(0.5) {
+    line = model.line_of(model.keys[rng.below(model.keys.size)])
+    for at in 0..cuts.size { cuts[at] = line[rng.below(line.size)].cuts[at] }
+  } else if rng.chance(0.5) {
+    beyond = if rng.chance(0.5) { model.shallowest - 1 } else { model.deepest + 1 }
+    cuts[rng.below(cuts.size)] = beyond.clamp(0, 63)
+  }
+
+  cuts
+}
+
+// A plan that keeps the rules, and has at least one master.
+pub fn random_model(seed: Int) -> Model {
+  var rng = random.new(seed)
+  var model = random_rules(edit rng), tries = rng.below(40)
+  while tries > 0 or model.keys.is_empty() {
+    key = random_key(edit rng, model)
+    if model.tolerates(key) { model.keys.push(key) }
+    tries -= 1
+  }
+
+  for _ in 0..rng.below(6) {
+    lost = random_lost_key(edit rng, model)
+    if model.keys.all(key => model.can_retire_beside(lost, key)) { model.retired.push(lost) }
+  }
+
+  model
+}
+
+// How many of the models have such a key.
+fn count_with(models: [Model], is_such: fn(Model, ModelKey) -> Bool) -> Int {
+  models.count(model => model.keys.any(key => is_such(model, key)))
+}
+
+test "the plans are varied enough to mean something" {
+  models = List.filled_by(100, seed => random_model(seed))
+  expect models.count(model => model.keys.size >= 5) >= 25
+  expect count_with(models, (model, key) => model.line_of(key).size >= 3) >= 25
+  expect models.count(model => model.keys.count(key => key.parent is none) >= 2) >= 10
+  expect count_with(models, (_, key) => key.shares.size >= 2) >= 25
+  expect count_with(models, (_, key) => key.cuts.has(0)) >= 10
+  expect count_with(models, (_, key) => key.cuts.has(63)) >= 10
+  expect models.count(model => model.shallowest <= 9 < model.deepest) >= 10
+  expect count_with(models, (model, key) => {
+    model.retired.any(cuts => opens(cuts, model.line_of(key)))
+  }) >= 10
+
+  // The promise of a count is only at stake where branches compete for room.
+  expect models.count(model => {
+    model.keys.count(key => not key.is_door() and not model.candidates(key.name).is_empty()) >= 2
+  }) >= 40
+}
