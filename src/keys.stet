@@ -105,6 +105,14 @@ pub fn Key.new(
   positions: [Size] = [],
   is_reserved: Bool = false,
 ) -> Key {
+  claim result.name == name and result.kind == kind and result.cuts == cuts
+  claim result.is_reserved == is_reserved
+  claim result.masters == if parent is some(master) { master.masters + [master.cuts] } else { [] }
+  claim every at, is_shared in result.shares {
+    is_inherited = parent is some(master) and master.shares.get(at) == true
+    is_shared == (kind == :door or positions.has(at) or is_inherited)
+  }
+
   var shares = List.filled_by(cuts.size, at => kind == :door or positions.has(at))
   var masters = List<Cuts>()
   if parent is some(master) {

@@ -20,6 +20,20 @@ pub type Plan {
       if i != j { respects(@rules, a, b) }
     }
   }
+  // A key is at the top, or else its masters are a master of the plan and that one's masters.
+  claim every key in @keys { key.masters.is_empty() or has_master_among(@keys, key) }
+  // So each row of cuts that a lock is pinned for belongs to a master of the plan.
+  claim every key in @keys {
+    every cuts in key.masters {
+      any master in @keys { master.kind != :door and master.cuts == cuts }
+    }
+  }
+
+spec fn has_master_among(keys: [Key], key: Key) -> Bool {
+  any master in keys {
+    master.kind != :door and key.masters == master.masters + [master.cuts]
+  }
+}
 
 // What has to hold of any two keys, taken either way round.
 spec fn respects(rules: Rules, a: Key, b: Key) -> Bool {
@@ -88,22 +102,16 @@ pub fn Plan.new(rules: Rules, take retired: List<Cuts>) -> Plan {
 pub fn Plan.find(self, name: Str) -> read Key? { @keys.first_where(key => key.name == name) }
 
 pub fn Plan.master_of(self, key: Key) -> read Key? {
-  claim (result is not none) == @has_master_of(key)
+  claim (result is not none) == has_master_among(@keys, key)
 
   @keys.first_where(master => master.is_master() and master.is_directly_above(key))
-}
-
-spec fn Plan.has_master_of(self, key: Key) -> Bool {
-  any master in @keys {
-    master.kind != :door and key.masters == master.masters + [master.cuts]
-  }
 }
 
 pub spec fn Plan.has_room_for(self, key: Key) -> Bool {
   @rules.allows(key.cuts)
     and not @retired.has(key.cuts)
     and (not key.is_reserved or is_clear_of(@rules, @retired, key))
-    and (key.masters.is_empty() or @has_master_of(key))
+    and (key.masters.is_empty() or has_master_among(@keys, key))
     and every known in @keys {
       respects(@rules, known, key) and respects(@rules, key, known)
     }
@@ -167,6 +175,13 @@ pub proof fn no_key_opens_a_strange_door(plan: Plan, i: Size, j: Size) {
   claim any at, depth in plan.keys[i].cuts {
     depth != plan.keys[j].cuts[at] and every master in plan.keys[j].masters { depth != master[at] }
   }
+}
+
+// Where a key opens another's lock, it's a master's key, and that lock is in its branch.
+pub proof fn only_masters_open_other_locks(plan: Plan, i: Size, j: Size) {
+  require i < plan.keys.size and j < plan.keys.size and i != j
+  require plan.keys[j].lock_accepts(plan.keys[i].cuts)
+  claim plan.keys[i].kind != :door and plan.keys[i].encloses(plan.keys[j])
 }
 
 // Nobody is locked out either.
