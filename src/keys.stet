@@ -28,6 +28,8 @@ pub data Key {
 
 pub fn Key.is_master(self) -> Bool { @kind != :door }
 
+pub spec fn Key.as_issued(self) -> Key { Key { ..self, is_reserved: false } }
+
 // The keys of a plan all differ, so their cuts identify them.
 pub fn Key.is_above(self, other: Key) -> Bool { other.masters.has(@cuts) }
 

@@ -10,6 +10,9 @@ import ./plan_file { Mistake }
 import ./reports
 import ./reserving { TenantCount, TooFewBranches }
 
+// A search can't add a key on the easier terms that one from the file gets.
+claim never uses Plan.add except [plan_file.parse, Plan.add_found]
+
 // Counts the keys that are left in a master key plan, reserves room for tenants and issues keys.
 data Keyroom { command: Command }
 

@@ -146,8 +146,44 @@ pub fn Plan.add(edit self, key: Key) {
   @keys.push(key)
 }
 
+// What a new key owes the keys before it, though one that's read from the file doesn't. A door
+// stays out of other masters' branches, and a master's branch takes in nobody else's key.
+spec fn keeps_out_of(key: Key, known: Key) -> Bool {
+  (key.kind == :door and known.kind == :door)
+    or key.masters.has(known.cuts)
+    or known.is_disjoint_from(key)
+}
+
+fn intrudes_on(key: Key, known: Key) -> Bool {
+  require key.cuts.size == known.cuts.size
+  claim result == not keeps_out_of(key, known)
+
+  (key.is_master() or known.is_master()) and not known.is_above(key) and known.overlaps(key)
+}
+
+// All that a command may do to a plan. It may issue reserved keys, and add keys that keep clear of
+// the retired ones and out of other branches.
+pub spec fn Plan.follows(self, before: Plan) -> Bool {
+  @rules == before.rules
+    and @retired == before.retired
+    and @keys.size >= before.keys.size
+    and (every at, key in before.keys { @keys[at] == key or @keys[at] == key.as_issued() })
+    and every at in before.keys.size..@keys.size {
+      is_clear_of(@rules, @retired, @keys[at])
+        and every earlier in 0..at { keeps_out_of(@keys[at], @keys[earlier]) }
+    }
+}
+
 // Adds a key that a search has proposed. A refusal would be a bug in that search.
 pub fn Plan.add_found(edit self, key: Key) {
+  // Only a reserved key is checked against the retired ones.
+  proved require key.is_reserved
+  claim @keys == old @keys + [key] and @follows(old self)
+
+  if @keys.any(known => intrudes_on(key, known)) {
+    panic("the search proposed a key in somebody else's branch")
+  }
+
   @add(key) catch _ {
     panic("the search proposed a key that breaks the plan's rules")
   }
@@ -158,10 +194,10 @@ pub fn Plan.issue(edit self, at: Size) -> Key {
   require at < @keys.size and @keys[at].is_reserved
   claim @keys.size == old @keys.size and result == @keys[at]
   claim every i, key in old @keys {
-    @keys[i] == if i == at { Key { ..key, is_reserved: false } } else { key }
+    @keys[i] == if i == at { key.as_issued() } else { key }
   }
 
-  claim @rules == old @rules and @retired == old @retired
+  claim @follows(old self)
 
   @keys[at].is_reserved = false
   @keys[at]

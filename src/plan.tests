@@ -1,3 +1,6 @@
+import sim
+import tasks
+
 const rules = Rules {
   cut_count: 4,
   shallowest: 1,
@@ -46,4 +49,30 @@ test "a new key keeps clear of retired keys, but one that's out already needn't"
   expect refusal_of(door([3, 7, 7, 6], is_reserved: true)) == :near_retired([3, 7, 7, 7])
   expect refusal_of(door([3, 7, 3, 3], is_reserved: true)) == :opened_by_retired([3, 7, 3, 1])
   expect refusal_of(door(each([3, 7, 7, 6], [3, 7, 3, 3]))) is none
+}
+
+fn is_stopped_when_found(before: Plan, key: Key) -> Bool {
+  sim.allow_panics(1)
+  tasks.isolated(() => {
+    var plan = copy before
+    plan.add_found(key)
+    false
+  }) catch _ {
+    true
+  }
+}
+
+test "a search can't put a key in another's branch, though the file can" {
+  var plan = sample()
+  plan.add(Key("Shop", :tenant, [3, 3, 3, 1], floor(), [1]))
+  in_the_shop = door([3, 3, 5, 5], is_reserved: true)
+  around_the_office = Key("New", :tenant, [3, 5, 3, 3], floor(), [1], is_reserved: true)
+
+  key = each(in_the_shop, around_the_office)
+  expect is_stopped_when_found(plan, key)
+  expect plan.add(key) succeeds
+}
+
+test "a search can't add a key that's near a retired one" {
+  expect is_stopped_when_found(sample(), door([3, 7, 7, 6], is_reserved: true))
 }

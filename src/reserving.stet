@@ -73,6 +73,8 @@ fn place_tenants(edit plan: Plan, request: Request, free: Size) -> List<Key> {
     tenant = Key { ..found, name: namer.tenant(request.name) }
     var added = List.filled(1, tenant)
     for cuts in doors {
+      invariant every key in added { key.is_reserved }
+
       added.push(Key(namer.door(tenant.name), :door, cuts, tenant, is_reserved: true))
     }
 
@@ -93,6 +95,8 @@ const patience = 200
 
 // Returns a tenant's master, and the cuts of its doors.
 fn Floor.find_branch(edit self, plan: Plan, request: Request) -> (Key, List<Cuts>)? {
+  claim if result is some((tenant, _)) { tenant.is_reserved }
+
   for _ in 0..patience {
     tenant = Key(request.name, :tenant, try @search.next(), @master, @positions, is_reserved: true)
     doors = candidates.more_doors(plan, tenant, [], request.doors)
