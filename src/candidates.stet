@@ -56,6 +56,8 @@ pub fn for_door(plan: Plan, master: Key) -> Candidates {
 
 // Adds to these new doors of a master until there are `count`, or no more fit.
 pub fn more_doors(plan: Plan, master: Key, take doors: List<Cuts>, count: Size) -> List<Cuts> {
+  claim result.size <= max(count, (old doors).size)
+
   var search = for_door(plan, master)
   for cuts in doors { search.avoid(Key(master.name, :door, cuts, master)) }
   while doors.size < count {

@@ -81,6 +81,8 @@ pub fn survey(plan: Plan, max_found: Size) -> List<Branch> {
 
 // The first `count` keys that `survey` finds for this master, or all of them if it finds fewer.
 pub fn share_of(plan: Plan, master: Key, count: Size, max_found: Size) -> List<Cuts> {
+  claim result.size <= count
+
   var rota = Rota(plan), share = List<Cuts>()
   own = rota.masters.find_where(key => key.cuts == master.cuts)
     else panic("the master isn't in the plan")

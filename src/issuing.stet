@@ -8,6 +8,30 @@ import ./plan { Plan }
 
 pub data TooFewKeys { found: Size, wanted: Size }
 
+spec fn is_door_of(master: Key, key: Key) -> Bool {
+  key.kind == :door and key.masters == master.masters + [master.cuts]
+}
+
+// Whether it's this master, or one above it.
+spec fn leads_to(master: Key, key: Key) -> Bool {
+  key.kind != :door and (key.cuts == master.cuts or master.masters.has(key.cuts))
+}
+
+spec fn reserved_doors(master: Key, keys: [Key]) -> Int {
+  keys.count(key => key.is_reserved and is_door_of(master, key))
+}
+
+// Whether `issued` holds just the keys that are new or no longer reserved, each of them once.
+spec fn lists_changes(issued: [Key], before: [Key], after: [Key]) -> Bool {
+  (every key in issued {
+    not key.is_reserved and after.has(key) and not before.has(key)
+  })
+    and (every at, key in after { before.get(at) == key or issued.has(key) })
+    and every i in 0..issued.size {
+      every j in 0..i { issued[i].cuts != issued[j].cuts }
+    }
+}
+
 // Issues `count` door keys, starting with those that were reserved for this master. If it or a
 // master above it is still reserved, that's issued too. Returns the keys for the locksmith to cut.
 //
@@ -18,8 +42,44 @@ pub fn issue(
   count: Size,
   max_found: Size = capacity.default_max_found,
 ) -> List<Key> {
+  claim plan.follows(old plan)
+
+  // The keys handed out are as many as were asked for, under that master, and recorded.
+  claim if succeeds { result.count(key => is_door_of(master, key)) == count }
+  claim if succeeds {
+    every key in result { is_door_of(master, key) or leads_to(master, key) }
+  }
+
+  claim if succeeds { lists_changes(result, (old plan).keys, plan.keys) }
+
+  // This master and those above it are issued by now.
+  claim every key in plan.keys {
+    if leads_to(master, key) { not key.is_reserved }
+  }
+
+  // What's reserved for this master can always be had, and goes before any new key.
+  claim if count <= reserved_doors(master, (old plan).keys) { succeeds }
+  claim if succeeds {
+    plan.keys.size == (old plan).keys.size + max(count - reserved_doors(master, (old plan).keys), 0)
+  }
+
+  // Nobody else's reservation is touched.
+  claim every at, key in (old plan).keys {
+    plan.keys[at] == key or is_door_of(master, key) or leads_to(master, key)
+  }
+
   var issued = List<Key>(), doors = 0
   for at in 0..plan.keys.size {
+    invariant plan.follows(old plan) and plan.keys.size == (old plan).keys.size
+    invariant every i in at..plan.keys.size { plan.keys[i] == (old plan).keys[i] }
+    invariant doors == min(count, reserved_doors(master, (old plan).keys[..at]))
+    invariant doors == issued.count(key => is_door_of(master, key))
+    invariant every key in issued { is_door_of(master, key) or leads_to(master, key) }
+    invariant lists_changes(issued, (old plan).keys, plan.keys)
+    invariant every key in plan.keys[..at] {
+      if leads_to(master, key) { not key.is_reserved }
+    }
+
     key = plan.keys[at]
     is_due = if key.is_master() {
       key.cuts == master.cuts or key.is_above(master)
@@ -34,7 +94,17 @@ pub fn issue(
   }
 
   var namer = Namer(plan)
-  for cuts in new_doors(plan, master, count - doors, max_found) {
+  spec from_reserved = doors
+  for done, cuts in new_doors(plan, master, count - doors, max_found) {
+    invariant plan.follows(old plan) and plan.keys.size == (old plan).keys.size + done
+    invariant doors == from_reserved + done
+    invariant doors == issued.count(key => is_door_of(master, key))
+    invariant every key in issued { is_door_of(master, key) or leads_to(master, key) }
+    invariant lists_changes(issued, (old plan).keys, plan.keys)
+    invariant every key in plan.keys {
+      if leads_to(master, key) { not key.is_reserved }
+    }
+
     // It goes in as reserved, since that's when the plan checks it against the retired keys.
     key = Key(namer.door(master.name), :door, cuts, master, is_reserved: true)
     plan.add_found(key)
@@ -49,6 +119,8 @@ pub fn issue(
 // Finds `count` keys, or as many as it can. Those that a count shows for this master come first,
 // since any others may take room that it showed for another branch.
 fn new_doors(plan: Plan, master: Key, count: Size, max_found: Size) -> List<Cuts> {
+  claim result.size <= count
+
   if count == 0 { return [] }
   share = capacity.share_of(plan, master, count, max_found)
   extended = candidates.more_doors(plan, master, share, count)
@@ -57,4 +129,13 @@ fn new_doors(plan: Plan, master: Key, count: Size, max_found: Size) -> List<Cuts
   // The share was fitted around the other branches' keys, so a fresh start may pack in more.
   afresh = candidates.more_doors(plan, master, [], count)
   if afresh.size > extended.size { afresh } else { extended }
+}
+
+// The harm that an issue must never do: to hand out cuts that somebody has had already, or a lock
+// that a retired key opens.
+pub proof fn nothing_is_issued_twice(before: Plan, after: Plan, issued: [Key], key: Key) {
+  require after.follows(before) and lists_changes(issued, before.keys, after.keys)
+  require issued.has(key)
+  claim every known in before.keys { known.is_reserved or known.cuts != key.cuts }
+  claim every cuts in before.retired { cuts != key.cuts and not key.lock_accepts(cuts) }
 }
