@@ -8,17 +8,9 @@ import ./plan { Plan }
 
 pub data TooFewKeys { found: Size, wanted: Size }
 
-spec fn is_door_of(master: Key, key: Key) -> Bool {
-  key.kind == :door and key.masters == master.masters + [master.cuts]
-}
-
 // Whether it's this master, or one above it.
 spec fn leads_to(master: Key, key: Key) -> Bool {
   key.kind != :door and (key.cuts == master.cuts or master.masters.has(key.cuts))
-}
-
-spec fn reserved_doors(master: Key, keys: [Key]) -> Int {
-  keys.count(key => key.is_reserved and is_door_of(master, key))
 }
 
 // Whether `issued` holds just the keys that are new or no longer reserved, each of them once.
@@ -45,9 +37,9 @@ pub fn issue(
   claim plan.follows(old plan)
 
   // The keys handed out are as many as were asked for, under that master, and recorded.
-  claim if succeeds { result.count(key => is_door_of(master, key)) == count }
+  claim if succeeds { result.count(key => key.is_door_of(master)) == count }
   claim if succeeds {
-    every key in result { is_door_of(master, key) or leads_to(master, key) }
+    every key in result { key.is_door_of(master) or leads_to(master, key) }
   }
 
   claim if succeeds { lists_changes(result, (old plan).keys, plan.keys) }
@@ -58,23 +50,23 @@ pub fn issue(
   }
 
   // What's reserved for this master can always be had, and goes before any new key.
-  claim if count <= reserved_doors(master, (old plan).keys) { succeeds }
+  claim if count <= master.reserved_doors((old plan).keys) { succeeds }
   claim if succeeds {
-    plan.keys.size == (old plan).keys.size + max(count - reserved_doors(master, (old plan).keys), 0)
+    plan.keys.size == (old plan).keys.size + max(count - master.reserved_doors((old plan).keys), 0)
   }
 
   // Nobody else's reservation is touched.
   claim every at, key in (old plan).keys {
-    plan.keys[at] == key or is_door_of(master, key) or leads_to(master, key)
+    plan.keys[at] == key or key.is_door_of(master) or leads_to(master, key)
   }
 
   var issued = List<Key>(), doors = 0
   for at in 0..plan.keys.size {
     invariant plan.follows(old plan) and plan.keys.size == (old plan).keys.size
     invariant every i in at..plan.keys.size { plan.keys[i] == (old plan).keys[i] }
-    invariant doors == min(count, reserved_doors(master, (old plan).keys[..at]))
-    invariant doors == issued.count(key => is_door_of(master, key))
-    invariant every key in issued { is_door_of(master, key) or leads_to(master, key) }
+    invariant doors == min(count, master.reserved_doors((old plan).keys[..at]))
+    invariant doors == issued.count(key => key.is_door_of(master))
+    invariant every key in issued { key.is_door_of(master) or leads_to(master, key) }
     invariant lists_changes(issued, (old plan).keys, plan.keys)
     invariant every key in plan.keys[..at] {
       if leads_to(master, key) { not key.is_reserved }
@@ -98,8 +90,8 @@ pub fn issue(
   for done, cuts in new_doors(plan, master, count - doors, max_found) {
     invariant plan.follows(old plan) and plan.keys.size == (old plan).keys.size + done
     invariant doors == from_reserved + done
-    invariant doors == issued.count(key => is_door_of(master, key))
-    invariant every key in issued { is_door_of(master, key) or leads_to(master, key) }
+    invariant doors == issued.count(key => key.is_door_of(master))
+    invariant every key in issued { key.is_door_of(master) or leads_to(master, key) }
     invariant lists_changes(issued, (old plan).keys, plan.keys)
     invariant every key in plan.keys {
       if leads_to(master, key) { not key.is_reserved }

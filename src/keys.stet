@@ -44,6 +44,14 @@ pub fn Key.is_directly_above(self, other: Key) -> Bool {
     and other.masters[..@masters.size] == @masters
 }
 
+pub spec fn Key.is_door_of(self, master: Key) -> Bool {
+  @kind == :door and @masters == master.masters + [master.cuts]
+}
+
+pub spec fn Key.reserved_doors(self, keys: [Key]) -> Int {
+  keys.count(key => key.is_reserved and key.is_door_of(self))
+}
+
 pub spec fn Key.lock_accepts(self, cuts: [Depth]) -> Bool {
   cuts.size == @cuts.size and every at in 0..cuts.size {
     cuts[at] == @cuts[at] or any master in @masters { cuts[at] == master[at] }

@@ -22,9 +22,39 @@ pub data TooFewBranches {
   is_impossible: Bool,  // whether there aren't even enough candidates
 }
 
+// Whether this is a reserved tenant on one of the floors, and shares any positions that were named.
+spec fn Request.is_met_by(self, tenant: Key) -> Bool {
+  tenant.kind == :tenant
+    and tenant.is_reserved
+    and (any floor in @floors { tenant.masters == floor.masters + [floor.cuts] })
+    and if @positions is some(positions) {
+      every at, is_shared in tenant.shares {
+        if positions.has(at) { is_shared }
+      }
+    }
+}
+
+// Whether all that's new in a plan is these tenants, each with its doors reserved.
+spec fn Request.is_recorded(self, tenants: [Key], before: Plan, after: Plan) -> Bool {
+  after.follows(before)
+    and before.keys.is_prefix_of(after.keys)
+    and after.keys.size == before.keys.size + tenants.size * (1 + @doors)
+    and (every key in after.keys[before.keys.size..] { key.is_reserved })
+    and (every tenant in tenants {
+      @is_met_by(tenant) and after.keys.has(tenant) and not before.keys.has(tenant)
+    })
+    and (every tenant in tenants { tenant.reserved_doors(after.keys) == @doors })
+    and every i in 0..tenants.size {
+      every j in 0..i { tenants[i].cuts != tenants[j].cuts }
+    }
+}
+
 // Reserves every tenant's keys, or changes nothing. Returns the tenants' masters.
 pub fn reserve(edit plan: Plan, request: Request) -> List<Key> {
   claim if fails { plan == old plan }
+  claim if succeeds {
+    result.size == request.tenants and request.is_recorded(result, old plan, plan)
+  }
 
   // Small branches are tried first, because they leave the most room for later.
   var most_found = 0
@@ -55,8 +85,14 @@ fn positions_leaving(free: Size, floor: Key) -> List<Size>? {
 
 type Floor { master: Key, positions: List<Size>, search: candidates.Candidates }
 
+spec fn Floor.is_from(self, request: Request) -> Bool {
+  request.floors.has(@master) and (request.positions is none or request.positions == @positions)
+}
+
 // The floors take turns, and one that's full drops out. Returns the tenants that it could place.
 fn place_tenants(edit plan: Plan, request: Request, free: Size) -> List<Key> {
+  claim request.is_recorded(result, old plan, plan)
+
   var turns = Deque<Floor>()
   for master in request.floors {
     positions = request.positions else positions_leaving(free, master) else continue
@@ -66,20 +102,17 @@ fn place_tenants(edit plan: Plan, request: Request, free: Size) -> List<Key> {
 
   var tenants = List<Key>(), namer = Namer(plan)
   while tenants.size < request.tenants {
+    invariant every floor in turns { floor.is_from(request) }
+    invariant request.is_recorded(tenants, old plan, plan)
+
     var floor = turns.pop_front() else break
     (found, doors) = floor.find_branch(plan, request) else continue
     turns.push_back(floor)
 
     tenant = Key { ..found, name: namer.tenant(request.name) }
-    var added = List.filled(1, tenant)
-    for cuts in doors {
-      invariant every key in added { key.is_reserved }
-
-      added.push(Key(namer.door(tenant.name), :door, cuts, tenant, is_reserved: true))
-    }
-
-    for key in added {
-      plan.add_found(key)
+    first_new = plan.keys.size
+    add_branch(edit plan, edit namer, tenant, doors)
+    for key in plan.keys[first_new..] {
       for at in 0..turns.size { turns[at].search.avoid(key) }
     }
 
@@ -89,13 +122,41 @@ fn place_tenants(edit plan: Plan, request: Request, free: Size) -> List<Key> {
   tenants
 }
 
+// Reserves a tenant's master and its doors. No other master gains or loses a door by that.
+fn add_branch(edit plan: Plan, edit namer: Namer, tenant: Key, doors: [Cuts]) {
+  proved require tenant.is_reserved and tenant.kind == :tenant
+  claim plan.follows(old plan) and ((old plan).keys + [tenant]).is_prefix_of(plan.keys)
+  claim plan.keys.size == (old plan).keys.size + 1 + doors.size
+  claim every key in plan.keys[(old plan).keys.size + 1..] {
+    key.is_reserved and key.is_door_of(tenant)
+  }
+
+  claim tenant.reserved_doors(plan.keys) == doors.size
+  claim every known in (old plan).keys {
+    known.cuts != tenant.cuts
+      and known.reserved_doors(plan.keys) == known.reserved_doors((old plan).keys)
+  }
+
+  plan.add_found(tenant)
+  for done, cuts in doors {
+    invariant plan.follows(old plan) and ((old plan).keys + [tenant]).is_prefix_of(plan.keys)
+    invariant tenant.reserved_doors(plan.keys) == done
+
+    plan.add_found(Key(namer.door(tenant.name), :door, cuts, tenant, is_reserved: true))
+  }
+}
+
 // A long key has too many branches to try them all. After this many in a row have been too small,
 // the rest of that size are taken to be the same.
 const patience = 200
 
 // Returns a tenant's master, and the cuts of its doors.
 fn Floor.find_branch(edit self, plan: Plan, request: Request) -> (Key, List<Cuts>)? {
-  claim if result is some((tenant, _)) { tenant.is_reserved }
+  proved require @is_from(request)
+  claim @is_from(request)
+  claim if result is some((tenant, doors)) {
+    request.is_met_by(tenant) and doors.size == request.doors
+  }
 
   for _ in 0..patience {
     tenant = Key(request.name, :tenant, try @search.next(), @master, @positions, is_reserved: true)
