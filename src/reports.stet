@@ -1,33 +1,39 @@
 // What the commands print.
 import unicode
 import ./capacity { Branch }
-import ./cutting { Rules }
+import ./cutting { Cuts, Rules }
 import ./keys { Key }
+import ./pinning
 import ./plan { Plan }
-
-// The depths that each stack of a key's lock has to accept, such as `3/5 2/4/7 6`.
-fn pinning(key: Key) -> Text {
-  chain = key.chain()
-  stacks = List.filled_by(key.cuts.size, at => {
-    var depths = chain.map(cuts => cuts[at]).sorted()
-    depths.dedup()
-    depths.map(depth => "{depth}").join("/")
-  })
-
-  stacks.join(" ")
-}
 
 fn master_name(plan: Plan, key: Key) -> Text { plan.master_of(key)?.name else "-" }
 
+// Whether this row of the list has the key's name and cuts, and the pins of the key's own lock.
+spec fn describes(rules: Rules, row: [Text], key: Key) -> Bool {
+  row.size == 5
+    and row[0] == key.name
+    and row[2] == rules.show(key.cuts)
+    and every cuts: Cuts { pinning.lets_in(row[4], cuts) == key.lock_accepts(cuts) }
+}
+
 pub fn locksmith_list(plan: Plan, keys: [Key]) -> Text {
+  claim any unicode.format_table(table, _) returned text {
+    text == result
+      and table.size == 1 + keys.size
+      and every at, key in keys { describes(plan.rules, table[1 + at], key) }
+  }
+
   var rows: List<List<Text>> = [["Key", "Kind", "Cuts", "Master", "Lock accepts"]]
-  for key in keys {
+  for done, key in keys {
+    invariant rows.size == 1 + done
+    invariant every at in 0..done { describes(plan.rules, rows[1 + at], keys[at]) }
+
     rows.push([
       key.name,
       key.kind.name,
       plan.rules.show(key.cuts),
       master_name(plan, key),
-      pinning(key),
+      pinning.describe(key),
     ])
   }
 

@@ -139,7 +139,6 @@ fn add_branch(edit plan: Plan, edit namer: Namer, tenant: Key, doors: [Cuts]) {
 
   plan.add_found(tenant)
   for done, cuts in doors {
-    invariant plan.follows(old plan) and ((old plan).keys + [tenant]).is_prefix_of(plan.keys)
     invariant tenant.reserved_doors(plan.keys) == done
 
     plan.add_found(Key(namer.door(tenant.name), :door, cuts, tenant, is_reserved: true))
