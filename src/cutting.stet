@@ -93,4 +93,16 @@ pub fn Rules.separator(self) -> Str {
   if @deepest > 9 { "-" } else { "" }
 }
 
-pub fn Rules.show(self, cuts: [Depth]) -> Text { cuts.map(depth => "{depth}").join(@separator()) }
+// Whether the text is these cuts, either as a digit each or as numbers with dashes between them.
+pub spec fn spells(text: [u8], cuts: [Depth]) -> Bool {
+  numbers = cuts.map(depth => signed_decimal(depth))
+  text == numbers.join("-") or (text == numbers.join("") and every depth in cuts { depth <= 9 })
+}
+
+pub fn Rules.show(self, cuts: [Depth]) -> Text {
+  claim spells(result, cuts)
+
+  // A retired key may be deeper than the plan's own depths.
+  separator = if cuts.any(depth => depth > 9) { "-" } else { @separator() }
+  cuts.map(depth => "{depth}").join(separator)
+}

@@ -64,6 +64,12 @@ test "keys that break the rules" {
     == "12: A is reserved, but the retired key 1552 would open its lock"
 }
 
+test "a retired key that's deeper than the plan's depths is shown with dashes" {
+  text = small_office.replace("difference 1", "difference 1 by 5").cut_text("master").0
+  expect mistake_in("{text}retired 1-4-6-10\nreserved master A 1466\n")
+    == "7: A is reserved, but is too close to the retired key 1-4-6-10"
+}
+
 test "a damaged plan is read or refused, with no panic or hang" (position: u16, new_byte: u8?) {
   var damaged = copy small_office.bytes
   at = Int(position) % damaged.size

@@ -1,7 +1,7 @@
 // What the commands print.
 import unicode
 import ./capacity { Branch }
-import ./cutting { Cuts, Rules }
+import ./cutting { Cuts, Rules, spells }
 import ./keys { Key }
 import ./pinning
 import ./plan { Plan }
@@ -9,10 +9,10 @@ import ./plan { Plan }
 fn master_name(plan: Plan, key: Key) -> Text { plan.master_of(key)?.name else "-" }
 
 // Whether this row of the list has the key's name and cuts, and the pins of the key's own lock.
-spec fn describes(rules: Rules, row: [Text], key: Key) -> Bool {
+spec fn describes(row: [Text], key: Key) -> Bool {
   row.size == 5
     and row[0] == key.name
-    and row[2] == rules.show(key.cuts)
+    and spells(row[2], key.cuts)
     and every cuts: Cuts { pinning.lets_in(row[4], cuts) == key.lock_accepts(cuts) }
 }
 
@@ -20,13 +20,13 @@ pub fn locksmith_list(plan: Plan, keys: [Key]) -> Text {
   claim any unicode.format_table(table, _) returned text {
     text == result
       and table.size == 1 + keys.size
-      and every at, key in keys { describes(plan.rules, table[1 + at], key) }
+      and every at, key in keys { describes(table[1 + at], key) }
   }
 
   var rows: List<List<Text>> = [["Key", "Kind", "Cuts", "Master", "Lock accepts"]]
   for done, key in keys {
     invariant rows.size == 1 + done
-    invariant every at in 0..done { describes(plan.rules, rows[1 + at], keys[at]) }
+    invariant every at in 0..done { describes(rows[1 + at], keys[at]) }
 
     rows.push([
       key.name,
