@@ -13,6 +13,10 @@ import ./reserving { TenantCount, TooFewBranches }
 // A search can't add a key on the easier terms that one from the file gets.
 claim never uses Plan.add except [plan_file.parse, Plan.add_found]
 
+// Whichever command saves the plan, it has only issued reserved keys or added new ones.
+claim before plan_file.updated(_, before, after) { after.follows(before) }
+claim never uses files except [files.read, change_plan]
+
 // Counts the keys that are left in a master key plan, reserves room for tenants and issues keys.
 data Keyroom { command: Command }
 
@@ -76,6 +80,10 @@ fn change_plan<E>(
   is_dry_run: Bool,
   change: pure fn(edit Plan) -> Text fails E,
 ) -> Text {
+  claim never uses files except [files.read, io.update]
+  claim if is_dry_run { io.update never called }
+  claim if succeeds and not is_dry_run { io.update returned _ }
+
   if is_dry_run {
     var plan = load(file)
     return change(edit plan)
@@ -99,6 +107,10 @@ fn change_plan<E>(
 }
 
 fn find_master(plan: Plan, name: Str) -> Key {
+  claim if succeeds {
+    plan.keys.has(result) and result.name == name and result.kind != :door
+  }
+
   key = plan.find(name) else fail BadRequest { message: "the plan has no key named {name}" }
   if not key.is_master() {
     fail BadRequest { message: "{name} is a door, and not a master" }
@@ -129,6 +141,11 @@ fn parse_positions(plan: Plan, list: Str) -> List<Size> {
 }
 
 fn reserve(edit plan: Plan, options: Reserve) -> Text {
+  claim plan.follows(old plan)
+  claim before reserving.reserve(_, request) {
+    request.tenants == options.tenants and request.doors == options.keys
+  }
+
   request = reserving.Request {
     floors: chosen_floors(plan, options.under),
     tenants: options.tenants,
@@ -142,13 +159,38 @@ fn reserve(edit plan: Plan, options: Reserve) -> Text {
 }
 
 fn issue(edit plan: Plan, options: Issue) -> Text {
+  claim plan.follows(old plan)
+
+  // What's printed is the list of the keys that were issued for this command line.
+  claim if succeeds {
+    any issuing.issue(_, master, count) returned issued {
+      master.name == options.under
+        and count == options.keys
+        and any reports.locksmith_list(_, listed) returned text {
+          listed == issued and text == result
+        }
+    }
+  }
+
   master = find_master(plan, options.under)
   issued = issuing.issue(edit plan, master, options.keys)
   reports.locksmith_list(plan, issued)
 }
 
+spec fn Command.must_save(self) -> Bool {
+  match self {
+    :reserve(_, options) => not options.dry_run
+    :issue(_, options) => not options.dry_run
+    :count(_, _) | :list(_) => false
+  }
+}
+
 // Returns what to print.
 fn run(command: Command) -> Text {
+  claim never uses Stdout
+  claim if succeeds and command.must_save() { io.update returned _ }
+  claim if not command.must_save() { io.update never called }
+
   match command {
     :count(file, options) => {
       plan = load(file)
@@ -171,6 +213,9 @@ fn report_error(exit_code: u8, message: Str) -> u8 {
 }
 
 fn main() -> u8 {
+  // Nothing is printed until the command has succeeded, and so has saved what it issued.
+  claim before io.with_stdout(_) { run returned _ }
+
   keyroom = cli.read<Keyroom>("keyroom") catch e { return cli.report(e) }
   output = run(keyroom.command) catch failure {
     return match failure {
