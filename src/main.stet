@@ -187,7 +187,6 @@ spec fn Command.must_save(self) -> Bool {
 
 // Returns what to print.
 fn run(command: Command) -> Text {
-  claim never uses Stdout
   claim if succeeds and command.must_save() { io.update returned _ }
   claim if not command.must_save() { io.update never called }
 
@@ -214,7 +213,11 @@ fn report_error(exit_code: u8, message: Str) -> u8 {
 
 fn main() -> u8 {
   // Nothing is printed until the command has succeeded, and so has saved what it issued.
-  claim before io.with_stdout(_) { run returned _ }
+  claim before io.write_stdout(printed) {
+    any run(_) returned text { printed == text.bytes }
+  }
+
+  claim never uses Stdout except [io.write_stdout, cli.read, cli.report]
 
   keyroom = cli.read<Keyroom>("keyroom") catch e { return cli.report(e) }
   output = run(keyroom.command) catch failure {
@@ -247,7 +250,7 @@ fn main() -> u8 {
     }
   }
 
-  io.with_stdout(print => print(output)) catch e {
+  io.write_stdout(output) catch e {
     return report_error(output_lost, "the output is incomplete: {e.text()}")
   }
 

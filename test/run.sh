@@ -35,3 +35,11 @@ expect_text err 'no such file or folder'
 
 expect_exit 0 "$PROGRAM" --help
 expect_text out usage
+
+# A key is recorded even if its list is lost, here to a pipe that nobody reads any more.
+mkfifo pipe
+exec 3<> pipe 4> pipe 3<&-
+expect_exit 3 sh -c '"$0" issue plan --under Ground --keys 1 >&4' "$PROGRAM"
+expect_text err 'the output is incomplete'
+expect_exit 0 "$PROGRAM" list plan
+expect_text out Ground.1
