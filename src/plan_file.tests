@@ -1,4 +1,6 @@
+import random
 import tasks
+import ./random_plans { random_key, random_model }
 import ./samples { small_office }
 
 fn mistake_in(text: Str) -> Text {
@@ -29,7 +31,7 @@ test "mistakes in the rules" {
   expect after_changing("1-6", each("6-1", "1-64", "6"))
     == "2: expected a line such as `depths 0-9`"
   expect after_changing("step 4", "step -1") == "3: expected a line such as `max-step 7`"
-  expect after_changing("difference 1", each("difference 0", "difference 1 by 0"))
+  expect after_changing("difference 1", each("difference 0", "difference 1 by 0", "difference 1 2"))
     == "4: expected a line such as `min-difference 1 by 2`"
   expect after_changing("cuts 4", "cuts 25") == "0: the cuts and depths give too many keys to count"
   expect mistake_in(small_office.cut_text("master").0) == "0: there's no master key"
@@ -68,6 +70,20 @@ test "a retired key that's deeper than the plan's depths is shown with dashes" {
   text = small_office.replace("difference 1", "difference 1 by 5").cut_text("master").0
   expect mistake_in("{text}retired 1-4-6-10\nreserved master A 1466\n")
     == "7: A is reserved, but is too close to the retired key 1-4-6-10"
+}
+
+test "one more line is accepted just if the model tolerates its key" (seed: Int, key_seed: Int) {
+  model = random_model(seed)
+  var rng = random.new(key_seed)
+  for _ in 0..10 {
+    key = random_key(edit rng, model)
+    var extended = copy model
+    extended.keys.push(key)
+    text = extended.text()
+    mistake = mistake_in(text)
+    expect (mistake == "none") == model.tolerates(key)
+    expect mistake == "none" or mistake.starts_with("{text.count("\n")}: ")
+  }
 }
 
 test "a damaged plan is read or refused, with no panic or hang" (position: u16, new_byte: u8?) {

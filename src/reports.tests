@@ -1,4 +1,5 @@
-import ./model { Model, ModelKey }
+import ./capacity
+import ./model { Model, ModelKey, opens }
 import ./plan_file
 import ./random_plans { random_model }
 
@@ -20,5 +21,46 @@ test "the list gives each key, its master and its lock as the file has them" (se
   expect cells(locksmith_list(plan, plan.keys)) == model.keys.map(key => {
     start: List<Text> = [key.name, key.kind, model.written(key.cuts), key.parent else "-"]
     start + List.filled_by(model.cut_count, at => stack(model, key, at))
+  })
+}
+
+test "each row of a count is about its own master, below the masters above it" (
+  seed: Int,
+  max_found: u8,
+) {
+  model = random_model(seed)
+  plan = plan_file.parse(model.text())
+  branches = capacity.survey(plan, max_found)
+  rows = cells(capacity_table(plan, branches).cut_text("Total").0.replace(",", ""))
+  expect rows.size == model.keys.count(key => not key.is_door())
+
+  for at, row in rows {
+    master = model.keys.first_where(key => key.name == row[0]) else panic("no such key: {row}")
+    branch = branches.first_where(branch => branch.master.name == row[0]) else panic("{row}")
+    doors = model.keys.filter(key => key.is_door() and key.parent == master.name)
+    expect row[1] == shared_cuts(model, master)
+    expect row[2] == "{doors.count(door => not door.is_reserved)}"
+    expect row[3] == "{doors.count(door => door.is_reserved)}"
+    expect row[4] == "{model.candidates(master.name).size}"
+    expect row[5] == "{branch.found.size}{if branch.has_more { "+" } else { "" }}"
+    expect master.parent is none or rows[..at].any(above => master.parent == above[0])
+  }
+}
+
+fn shared_cuts(model: Model, master: ModelKey) -> Text {
+  cuts = List.filled_by(model.cut_count, at => {
+    is_shared = model.line_of(master).any(owner => owner.shares.has(at + 1))
+    if is_shared { "{master.cuts[at]}" } else { "*" }
+  })
+
+  cuts.join(if model.deepest > 9 { "-" } else { "" })
+}
+
+test "there's a warning for every lock that a retired key opens" (seed: Int) {
+  model = random_model(seed)
+  expect warnings(plan_file.parse(model.text())) == model.retired.filter_map(lost => {
+    opened = model.keys.filter(key => opens(lost, model.line_of(key))).map(key => key.name)
+    if opened.is_empty() { return none }
+    "the retired key {model.written(lost)} opens the lock of {opened.join(", ")}"
   })
 }

@@ -39,6 +39,16 @@ test "a long key is counted without visiting each row" {
   expect space.count() == 10.pow(18) - 1 - 18 * 9
 }
 
+test "a count is the same if the memo fills up along the way" {
+  var space = Space(List.filled(4, between(0, 9)), 9)
+  space.exclude(1, _ => only(5))
+  start = space.start() else panic("every row is excluded")
+
+  var memo = Memo { weight: max_memo_weight - each(0, 20, 40) }
+  expect space.count_from(start, edit memo) == 10.pow(4) - 1 - 4 * 9
+  expect memo.weight < 1000
+}
+
 test "a dead end in the last position isn't tried for every prefix" {
   var space = Space(List.filled(18, between(0, 9)), 9)
   for depth in 0..10 {
