@@ -2,6 +2,8 @@
 import server/scenarios {
   CommandResult, check_all_or_nothing, check_concurrent, read_file, run_command, write_file,
 }
+import ./model { Model }
+import ./random_plans { random_model }
 import ./samples { example_office, small_office }
 
 fn with_plan(plan: Str, scene: fn()) {
@@ -257,6 +259,81 @@ test "reserve refuses options that don't suit the plan" with scenarios {
       == refused("--shares takes positions from 1 to 4, with commas between them")
     expect run_command("{command} --under Ground --name 'a b'").exit_code == 2
   })
+}
+
+type Few = Int where 0 <= it <= 4
+
+// Each u8 chooses one of the plan's masters, or one of its doors.
+type Event = issue(u8, keys: Few) | reserve(u8, more_tenants: Few, keys: Few) | lose_door(u8)
+
+type History = List<Event> where it.size <= 10
+
+fn choose_master(model: Model, choice: u8) -> Text {
+  masters = model.keys.filter(key => not key.is_door())
+  masters[choice % masters.size].name
+}
+
+// Adds the keys that the last command wrote, and fails the test unless they keep every rule.
+fn expect_new_keys(edit model: Model) {
+  plan = plan_file.parse(read_file("plan") else panic("the plan is gone"))
+  for key in plan.keys[model.keys.size..] {
+    model.expect_to_add(key, plan.master_of(key)?.name else "")
+  }
+}
+
+// Marks the keys on a locksmith's list as issued, and fails the test if any was out already.
+fn expect_first_issue(edit model: Model, edit ever_cut: Set<Text>, list: Str) {
+  for line in list.lines()[1..] {
+    [name, _, cuts, ..] = line.words().list() else panic("{line}")
+    at = model.keys.find_where(key => key.name == name) else panic("{name} wasn't recorded")
+    expect cuts == model.written(model.keys[at].cuts) and ever_cut.add(cuts)
+    model.keys[at].is_reserved = false
+  }
+}
+
+test "over a plan's life, no key is cut twice, and the file changes only as was printed" (
+  seed: Int,
+  history: History,
+) with scenarios {
+  var model = random_model(seed)
+  out = model.keys.filter(key => not key.is_reserved).map(key => key.cuts)
+  var ever_cut = Set.of((out + model.retired).map(cuts => model.written(cuts)))
+  with_plan(
+    model.text(),
+    () => for event in history {
+      match event {
+        :issue(choice, keys) => {
+          master = choose_master(model, choice)
+          allowance = allowance_of(master)
+          outcome = run_issue(master, keys)
+          expect outcome.exit_code == 0 or (outcome.exit_code == 1 and keys > allowance)
+          if outcome.exit_code == 0 {
+            expect outcome.stdout.count(" door ") == keys
+            expect_new_keys(edit model)
+            expect_first_issue(edit model, edit ever_cut, outcome.stdout)
+          }
+        }
+        :reserve(choice, more_tenants, keys) => {
+          options = "--under {choose_master(model, choice)} --tenants {1 + more_tenants}"
+          outcome = run_command("reserve plan {options} --keys {keys}")
+          expect outcome.exit_code is 0 | 1
+          if outcome.exit_code == 0 { expect_new_keys(edit model) }
+        }
+        :lose_door(choice) => {
+          doors = model.keys.filter(key => key.is_door() and not key.is_reserved)
+          lost = doors.get(choice % max(doors.size, 1)) else continue
+          model.keys.retain(key => key != lost)
+          model.retired.push(lost.cuts)
+          write_file("plan", model.text())
+        }
+      }
+
+      expect read_file("plan") == model.text()
+      listed = run_command("list plan").stdout.lines()[1..].map(line => copy line.cut(' ').0)
+      expect listed == model.keys.filter(key => not key.is_reserved).map(key => key.name)
+      expect model.keys.all(key => key.is_reserved != ever_cut.has(model.written(key.cuts)))
+    },
+  )
 }
 
 table Sample | arguments: Str {
