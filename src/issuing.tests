@@ -66,6 +66,24 @@ test "a branch that goes over its allowance gets what a search of its own would 
   }
 }
 
+// How many doors the refusal says were found, or none if the issue succeeds.
+fn refusal_of(before: Plan, master: Key, count: Size) -> Size? {
+  var plan = copy before
+  _ = issue(edit plan, master, count) catch e { return e.found }
+  none
+}
+
+test "a refusal gives the most keys that can be had" (seed: Int) {
+  plan = plan_file.parse(random_model(seed).text())
+  for branch in capacity.survey(plan, capacity.default_max_found) {
+    most = refusal_of(plan, branch.master, 9999) else panic("there aren't that many rows")
+    expect most >= allowance(plan, branch)
+    expect most >= candidates.more_doors(plan, branch.master, [], 9999).size
+    expect refusal_of(plan, branch.master, most) is none
+    expect refusal_of(plan, branch.master, most + 1) == most
+  }
+}
+
 test "a branch can go over its allowance, though a search of its own would find less" {
   var plan = plan_file.parse(example_office.replace("min-difference 1 by 2", "min-difference 2"))
   floor = copy plan.keys[1]

@@ -31,7 +31,7 @@ test "list prints the issued keys and their locks, and not the reserved ones" wi
 
 test "a retired key that still opens a door gets a warning" with scenarios {
   with_plan("{small_office}retired 1524\n", () => {
-    outcome = run_command("list plan")
+    outcome = run_command(each("list plan", "issue plan --under Ground --keys 1"))
     expect outcome.exit_code == 0
     expect outcome.stderr == "keyroom: warning: the retired key 1524 opens the lock of Acme.1\n"
   })
@@ -237,6 +237,12 @@ test "reserve sets branches aside, and issue hands out their keys later" with sc
       door Tenant-2.1 3121 under Tenant-2
 
       """
+  })
+}
+
+test "tenants get the name that's asked for, with a number that's free" with scenarios {
+  with_plan(small_office.replace("Upstairs", "Shop-1"), () => {
+    expect run_command("reserve plan --tenants 1 --keys 1 --name Shop").stdout.contains("\nShop-2 ")
   })
 }
 

@@ -31,7 +31,9 @@ test "each row of a count is about its own master, below the masters above it" (
   model = random_model(seed)
   plan = plan_file.parse(model.text())
   branches = capacity.survey(plan, max_found)
-  rows = cells(capacity_table(plan, branches).cut_text("Total").0.replace(",", ""))
+  table = capacity_table(plan, branches).replace(",", "").cut_text("\n\n").0
+  var rows = cells(table)
+  total = rows.pop() else panic("the table is empty")
   expect rows.size == model.keys.count(key => not key.is_door())
 
   for at, row in rows {
@@ -44,7 +46,16 @@ test "each row of a count is about its own master, below the masters above it" (
     expect row[4] == "{model.candidates(master.name).size}"
     expect row[5] == "{branch.found.size}{if branch.has_more { "+" } else { "" }}"
     expect master.parent is none or rows[..at].any(above => master.parent == above[0])
+    expect table.contains("\n{"  ".repeat(model.line_of(master).size - 1)}{master.name} ")
   }
+
+  sums = [2, 3, 4, 5].map(column => rows.sum(row => number_in(row[column])))
+  expect total[1..].map(cell => number_in(cell)) == sums
+  expect total[4].ends_with("+") == rows.any(row => row[5].ends_with("+"))
+}
+
+fn number_in(cell: Str) -> Int {
+  cell.trim_suffix("+").to_int() else panic("not a number: {cell}")
 }
 
 fn shared_cuts(model: Model, master: ModelKey) -> Text {

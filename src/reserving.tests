@@ -1,5 +1,6 @@
 import ./issuing
 import ./random_plans { random_model }
+import ./model { ModelKey }
 import ./plan_file
 
 type Few = Int where 0 <= it <= 3
@@ -34,7 +35,72 @@ test "each tenant gets a branch of its own, with keys that keep every rule" (
   expect tenants.size == request.tenants
   for tenant in tenants {
     expect added.count(key => tenant.is_directly_above(key)) == doors
+    expect position is not none or plan.master_of(tenant)?.shares != tenant.shares
   }
+}
+
+test "a tenant is only refused when no floor has a key left for its master" (
+  seed: Int,
+  position: Few,
+) {
+  var model = random_model(seed)
+  var plan = plan_file.parse(model.text())
+  at = position % model.cut_count
+  floors = plan.keys.filter(key => key.is_master())
+  var request = Request { floors, tenants: 9999, doors: 0, positions: [at], name: "K" }
+
+  // Take as many as the refusal says there's room for.
+  found = reserve(edit plan, request).size catch e { e.found }
+  if found > 0 {
+    request.tenants = found
+    for tenant in reserve(edit plan, request) {
+      model.expect_to_add(tenant, plan.master_of(tenant)?.name else "")
+    }
+  }
+
+  for floor in floors {
+    expect not model.every_row().any(cuts => model.permits(ModelKey {
+      name: "new",
+      cuts,
+      parent: floor.name,
+      kind: "tenant",
+      shares: [at + 1],
+    }))
+  }
+}
+
+// How many tenants the refusal says there's room for, or none if the reserve succeeds.
+fn refusal_of(before: Plan, floors: [Key], tenants: TenantCount, doors: Size) -> Size? {
+  var plan = copy before
+  request = Request { floors, tenants, doors, positions: none, name: "K" }
+  _ = reserve(edit plan, request) catch e { return e.found }
+  none
+}
+
+test "a refusal gives the most tenants that can be had" (seed: Int, doors: Few) {
+  plan = plan_file.parse(random_model(seed).text())
+  floors = plan.keys.filter(key => key.is_master())
+  most = refusal_of(plan, floors, 9999, doors) else panic("there aren't that many rows")
+  expect most == 0 or refusal_of(plan, floors, most, doors) is none
+  expect refusal_of(plan, floors, most + 1, doors) == most
+}
+
+fn four_cuts(masters: Str) -> Plan {
+  plan_file.parse("cuts 4\ndepths 1-5\nmax-step 2\nmin-difference 1\n{masters}\n")
+}
+
+test "a floor that's too small to divide is passed over" {
+  plan = four_cuts("floor A 1111 shares 1 2 3\nfloor B 3333 shares 1")
+  expect refusal_of(plan, plan.keys[..1], 1, 1) == 0
+  expect refusal_of(plan, plan.keys, 1, 1) is none
+}
+
+// Within the step and without a 3, there are 13 rows that start with 1, and 21 that start with 2.
+test "a branch that's too small is passed over, and a tenant may have all but one position" {
+  var plan = four_cuts("floor A 3333")
+  request = Request { floors: plan.keys, tenants: 1, doors: 20, positions: none, name: "Big" }
+  [tenant] = reserve(edit plan, request) else panic("expected one tenant")
+  expect tenant.cuts == [2, 3, 3, 3] and tenant.shares == [true, false, false, false]
 }
 
 fn three_floors(difference: Str) -> Plan {
