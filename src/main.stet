@@ -92,6 +92,14 @@ fn change_plan<E>(
 
   var output = "", saved: Plan? = none
   io.update(file.path(), contents => {
+    // The bytes that are saved read back as the changed plan.
+    claim if succeeds {
+      any plan_file.parse(written) returned read_back {
+        written.bytes == result
+          and any plan_file.updated(_, _, changed) returned _ { read_back == changed }
+      }
+    }
+
     (text, before) = parse_plan(contents else fail io.error(file.path(), :missing))
     var after = copy before
     output = change(edit after)
@@ -142,8 +150,10 @@ fn parse_positions(plan: Plan, list: Str) -> List<Size> {
 
 fn reserve(edit plan: Plan, options: Reserve) -> Text {
   claim plan.follows(old plan)
-  claim before reserving.reserve(_, request) {
-    request.tenants == options.tenants and request.doors == options.keys
+  claim if succeeds {
+    any reserving.reserve(_, request) returned _ {
+      request.tenants == options.tenants and request.doors == options.keys
+    }
   }
 
   request = reserving.Request {
