@@ -200,6 +200,11 @@ fn run(command: Command) -> Text {
   claim if succeeds and command.must_save() { io.update returned _ }
   claim if not command.must_save() { io.update never called }
 
+  // If the file changes meanwhile, `issue` runs again, and it's the last run that's saved.
+  claim if succeeds and command is :issue(_, options) and not options.dry_run {
+    last issue(_, options) returned list and result == list
+  }
+
   match command {
     :count(file, options) => {
       plan = load(file)
