@@ -240,6 +240,14 @@ test "reserve sets branches aside, and issue hands out their keys later" with sc
   })
 }
 
+// Floor-2's own last cut leaves its smallest branches eight doors, where the others' have nine.
+test "a floor that needs larger branches still gets its share of the tenants" with scenarios {
+  with_plan(example_office.replace("712641", "712645").replace(" by 2", ""), () => {
+    table = run_command("reserve plan --tenants 20 --keys 9").stdout
+    expect ["Floor-1", "Floor-2", "Floor-3"].map(floor => table.count(floor)) == [7, 7, 6]
+  })
+}
+
 test "tenants get the name that's asked for, with a number that's free" with scenarios {
   with_plan(small_office.replace("Upstairs", "Shop-1"), () => {
     expect run_command("reserve plan --tenants 1 --keys 1 --name Shop").stdout.contains("\nShop-2 ")
