@@ -32,7 +32,11 @@ fn random_rules(edit rng: Rng) -> Model {
 // Most rows keep to the step, so that enough of them can be cut.
 fn random_cuts(edit rng: Rng, model: Model) -> List<Int> {
   step = if rng.chance(0.9) { model.max_step } else { 63 }
-  var cuts = List.filled(1, rng.between(model.shallowest, model.deepest))
+  first = rng.between(model.shallowest, model.deepest)
+  finish_cuts(edit rng, model, [first], step)
+}
+
+fn finish_cuts(edit rng: Rng, model: Model, take cuts: List<Int>, step: Int) -> List<Int> {
   while cuts.size < model.cut_count {
     last = cuts[cuts.size - 1]
     cuts.push(rng.between(max(last - step, model.shallowest), min(last + step, model.deepest)))
@@ -104,6 +108,35 @@ pub fn random_model(seed: Int) -> Model {
   for _ in 0..rng.below(6) {
     lost = random_lost_key(edit rng, model)
     if model.keys.all(key => model.can_retire_beside(lost, key)) { model.retired.push(lost) }
+  }
+
+  model
+}
+
+// A building whose floors differ in how much they hold, but can't take room from one another. The
+// two cuts that a floor shares keep all its keys far enough from everyone else's.
+pub fn random_separate_floors(seed: Int) -> Model {
+  var rng = random.new(seed)
+  var model = Model {
+    cut_count: 5,
+    shallowest: 0,
+    deepest: 4,
+    max_step: rng.between(2, 4),
+    min_differing: rng.between(1, 2),
+    min_gap: 1,
+  }
+
+  top = finish_cuts(edit rng, model, [1, 3], model.max_step)
+  model.keys.push(ModelKey { name: "Building", cuts: top, parent: none, kind: "master" })
+  for depth in [0, 2, 4] {
+    cuts = finish_cuts(edit rng, model, [depth, depth], model.max_step)
+    name = "F{depth}"
+    model.keys.push(ModelKey { name, cuts, parent: "Building", kind: "floor", shares: [1, 2] })
+    for number in 0..rng.below(3) {
+      door_cuts = finish_cuts(edit rng, model, [depth, depth], model.max_step)
+      door = ModelKey { name: "{name}.{number}", cuts: door_cuts, parent: name }
+      if model.tolerates(door) { model.keys.push(door) }
+    }
   }
 
   model

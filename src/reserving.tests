@@ -1,5 +1,5 @@
 import ./issuing
-import ./random_plans { random_model }
+import ./random_plans { random_model, random_separate_floors }
 import ./model { ModelKey }
 import ./plan_file
 
@@ -83,6 +83,27 @@ test "a refusal gives the most tenants that can be had" (seed: Int, doors: Few) 
   most = refusal_of(plan, floors, 9999, doors) else panic("there aren't that many rows")
   expect most == 0 or refusal_of(plan, floors, most, doors) is none
   expect refusal_of(plan, floors, most + 1, doors) == most
+}
+
+type DoorCount = Int where 0 <= it <= 8
+
+test "a floor only falls behind the others once it has all that it could hold alone" (
+  seed: Int,
+  doors: DoorCount,
+  choice: u8,
+) {
+  var plan = plan_file.parse(random_separate_floors(seed).text())
+  floors = plan.keys.filter(key => key.kind == :floor)
+  room = floors.map(floor => refusal_of(plan, [floor], 9999, doors) else panic("too many rows"))
+  expect refusal_of(plan, floors, 9999, doors) == room.sum()
+  if room.sum() == 0 { return }
+
+  request = Request { floors, tenants: 1 + choice % room.sum(), doors, positions: none, name: "K" }
+  tenants = reserve(edit plan, request)
+  placed = floors.map(floor => tenants.count(tenant => floor.is_above(tenant)))
+  for at, count in placed {
+    expect count == room[at] or placed.all(other => other <= count + 1)
+  }
 }
 
 fn four_cuts(masters: Str) -> Plan {
