@@ -32,6 +32,8 @@ None.
   another master's branch. A door that's already in the file may lie there.
 - A new tenant's branch holds no existing key, apart from the masters above it.
 - `reserve` gives a tenant a whole floor only if `--shares` asks for that.
+- Each floor gives out its smallest branches that hold the doors, and then the next size up. So the
+  tenants of one `reserve` may get branches of different sizes.
 - `reserve` gives up on a size of branch on a floor after 200 in a row were too small. When it
   fails, it says that the tenants can't fit only if there are too few candidates.
 - Issuing under a reserved master issues that master too, and any reserved master above it.

@@ -56,48 +56,57 @@ pub fn reserve(edit plan: Plan, request: Request) -> List<Key> {
     result.size == request.tenants and request.is_recorded(result, old plan, plan)
   }
 
-  // Small branches are tried first, because they leave the most room for later.
-  var most_found = 0
-  for free in 1..=if request.positions is none { max(plan.rules.cut_count - 1, 1) } else { 1 } {
-    var trial = copy plan
-    tenants = place_tenants(edit trial, request, free)
-    if tenants.size == request.tenants {
-      plan = trial
-      return tenants
-    }
-
-    most_found = max(most_found, tenants.size)
+  var trial = copy plan
+  tenants = place_tenants(edit trial, request)
+  if tenants.size == request.tenants {
+    plan = trial
+    return tenants
   }
 
   // Whatever a tenant's key could be, it could also be a door key directly under the floor.
   room = request.floors.sum(floor => candidates.for_door(plan, floor).count())
   is_impossible = room / (request.doors + 1) < request.tenants
-  fail TooFewBranches { found: most_found, wanted: request.tenants, is_impossible }
+  fail TooFewBranches { found: tenants.size, wanted: request.tenants, is_impossible }
 }
 
-// The positions for a tenant to share, so that its doors differ only in the last `free` of the
-// floor's own. A tenant is never given a whole floor this way.
-fn positions_leaving(free: Size, floor: Key) -> List<Size>? {
+// The positions for a tenant to share in a floor's smallest branches, whose doors differ only in
+// the last of the floor's own. A tenant is never given a whole floor this way.
+fn smallest_layout(floor: Key) -> List<Size>? {
   open = List.filled_by(floor.shares.size, at => Size(at)).filter(at => not floor.shares[at])
   if open.size < 2 { return none }
-  copy open[..max(open.size - free, 1)]
+  copy open[..open.size - 1]
 }
 
+// A floor, and the search for its branches of one size.
 type Floor { master: Key, positions: List<Size>, search: candidates.Candidates }
+
+fn Floor.new(plan: Plan, master: Key, positions: [Size]) -> Floor {
+  claim result.master == master and result.positions == positions
+
+  Floor { master, positions, search: candidates.for_master(plan, master, positions) }
+}
 
 spec fn Floor.is_from(self, request: Request) -> Bool {
   request.floors.has(@master) and (request.positions is none or request.positions == @positions)
 }
 
-// The floors take turns, and one that's full drops out. Returns the tenants that it could place.
-fn place_tenants(edit plan: Plan, request: Request, free: Size) -> List<Key> {
+// The same floor with branches of the next size up, unless the request has fixed their size.
+fn Floor.enlarged(self, plan: Plan, request: Request) -> Floor? {
+  claim if result is some(floor) and @is_from(request) { floor.is_from(request) }
+
+  if request.positions is not none or @positions.size <= 1 { return none }
+  Floor(plan, @master, @positions[..@positions.size - 1])
+}
+
+// The floors take turns. Each gives out its small branches first, because they leave the most room
+// for later, and drops out when it has none left of any size. Returns the tenants that were placed.
+fn place_tenants(edit plan: Plan, request: Request) -> List<Key> {
   claim request.is_recorded(result, old plan, plan)
 
   var turns = Deque<Floor>()
   for master in request.floors {
-    positions = request.positions else positions_leaving(free, master) else continue
-    search = candidates.for_master(plan, master, positions)
-    turns.push_back(Floor { master, positions, search })
+    positions = request.positions else smallest_layout(master) else continue
+    turns.push_back(Floor(plan, master, positions))
   }
 
   var tenants = List<Key>(), namer = Namer(plan)
@@ -106,7 +115,11 @@ fn place_tenants(edit plan: Plan, request: Request, free: Size) -> List<Key> {
     invariant request.is_recorded(tenants, old plan, plan)
 
     var floor = turns.pop_front() else break
-    (found, doors) = floor.find_branch(plan, request) else continue
+    (found, doors) = floor.find_branch(plan, request) else {
+      if floor.enlarged(plan, request) is some(larger) { turns.push_front(larger) }
+      continue
+    }
+
     turns.push_back(floor)
 
     tenant = Key { ..found, name: namer.tenant(request.name) }
