@@ -37,6 +37,19 @@ test "a retired key that still opens a door gets a warning" with scenarios {
   })
 }
 
+test "an issue that a retired key leaves no room for says so" with scenarios {
+  with_plan("{small_office}retired 1514\n", () => {
+    expect run_command("issue plan --under Acme --keys 1") == CommandResult {
+      exit_code: 1,
+      stderr: """
+        keyroom: warning: the retired key 1514 opens the lock of Acme, Acme.1
+        keyroom: found 0 of the 1 keys, so none was issued
+
+        """,
+    }
+  })
+}
+
 test "a plan that can't be used is refused" with scenarios {
   with_plan("{small_office}door A 2515 under Acme\n", () => {
     expect run_command("list plan")
