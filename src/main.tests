@@ -363,6 +363,32 @@ test "over a plan's life, no key is cut twice, and the file changes only as was 
   )
 }
 
+test "every command starts with the plan's warnings, whether or not it's then refused" (
+  seed: Int,
+  choice: u8,
+  keys: Few,
+  is_dry_run: Bool,
+) with scenarios {
+  model = random_model(seed)
+  warnings = reports.warnings(plan_file.parse(model.text()))
+  master = choose_master(model, choice)
+  options = "--keys {keys}{if is_dry_run { " --dry-run" } else { "" }}"
+  with_plan(model.text(), () => {
+    for command in [
+      "count plan --find 0",
+      "list plan",
+      "issue plan --under {master} {options}",
+      "issue plan --under Nobody {options}",
+      "reserve plan --under {master} --tenants 1 {options}",
+    ] {
+      outcome = run_command(command)
+      messages = outcome.stderr.lines()
+      expect messages.size == warnings.size + if outcome.exit_code == 0 { 0 } else { 1 }
+      for at, warning in warnings { expect messages[at] == "keyroom: warning: {warning}" }
+    }
+  })
+}
+
 table Sample | arguments: Str {
   list       | "list plan"
   issue      | "issue plan --under Acme --keys 2"
