@@ -62,14 +62,14 @@ fn parse_plan(contents: [u8]) -> (Str, Plan) {
   (text, plan_file.parse(text))
 }
 
-fn warn_about(plan: Plan) {
-  for warning in reports.warnings(plan) { io.print_error("keyroom: warning: {warning}") }
+fn warn(warnings: [Text]) {
+  for warning in warnings { io.print_error("keyroom: warning: {warning}") }
 }
 
 fn load(file: cli.File) -> Plan {
   contents = io.read(file.path())
   (_, plan) = parse_plan(contents)
-  warn_about(plan)
+  warn(reports.warnings(plan))
   plan
 }
 
@@ -90,7 +90,8 @@ fn change_plan<E>(
       + "\nThis was a dry run. Nothing is recorded, so no key may be cut from it.\n"
   }
 
-  var output = "", saved: Plan? = none
+  // Nothing can be printed during an update, so the warnings wait until it's over.
+  var output = "", warnings = List<Text>()
   io.update(file.path(), contents => {
     // The bytes that are saved read back as the changed plan.
     claim if succeeds {
@@ -101,16 +102,19 @@ fn change_plan<E>(
     }
 
     (text, before) = parse_plan(contents else fail io.error(file.path(), :missing))
+    warnings = reports.warnings(before)
     var after = copy before
     output = change(edit after)
 
     new_text = plan_file.updated(text, before, after)
     if plan_file.parse(new_text) != after { panic("the plan wouldn't read back as it was written") }
-    saved = after
     new_text.into_bytes()
-  })
+  }) catch failure {
+    warn(warnings)
+    fail failure
+  }
 
-  if saved is some(plan) { warn_about(plan) }
+  warn(warnings)
   output
 }
 
