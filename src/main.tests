@@ -60,6 +60,14 @@ test "a plan that can't be used is refused" with scenarios {
   })
 }
 
+// 2521 is the next key under Acme.
+test "a retired key isn't lost in a comment that ends with a bare carriage return" with scenarios {
+  with_plan("{small_office}# Lost in May\rretired 2521\n", () => {
+    expect run_command("issue plan --under Acme --keys 1")
+      == refused("line 12 of the plan: there's an unusual line break in this line, so retype it")
+  })
+}
+
 test "count keeps candidates apart from the keys that fit together" with scenarios {
   expected = """
     Branch      Shares  Issued  Reserved  Candidates  Compatible
