@@ -86,6 +86,24 @@ test "one more line is accepted just if the model tolerates its key" (seed: Int,
   }
 }
 
+test "whatever ends a comment's line, the next line is read or the plan is refused" (
+  seed: Int,
+  choice: u8,
+) {
+  text = random_model(seed).text()
+  lines = text.lines()
+  at = choice % lines.size
+
+  // These are all that Unicode counts as the end of a line.
+  end = each("\n", "\r\n", "\r", "\u{b}", "\u{c}", "\u{85}", "\u{2028}", "\u{2029}")
+  commented = "{lines[..=at].join("\n")} # a note{end}{lines[at + 1..].join("\n")}"
+  if end.ends_with("\n") or at == lines.size - 1 {
+    expect parse(commented) == parse(text)
+  } else {
+    expect mistake_in(commented).starts_with("{at + 1}: ")
+  }
+}
+
 test "a damaged plan is read or refused, with no panic or hang" (position: u16, new_byte: u8?) {
   var damaged = copy small_office.bytes
   at = Int(position) % damaged.size
