@@ -43,4 +43,6 @@ None.
 - Keys are chosen in order of depth, so the same plan always gives the same keys, and neighbors look
   alike. Flat or easily guessed keys aren't avoided. To skip one, list it as retired.
 - New doors are named MASTER.1, MASTER.2 and so on, with the lowest numbers that are free.
+- Lines end in LF or CR LF. Any other line break within a line is refused, since a comment before it
+  would hide what follows.
 - A plan needs at least two depths, and is refused if it has 2^63 or more possible rows of cuts.

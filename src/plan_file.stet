@@ -1,4 +1,5 @@
 // The plan as the manager writes it. README.md describes the format.
+import unicode
 import ./cutting { Cuts, Depth, Positive, Rules }
 import ./keys { Key, Kind, Name }
 import ./plan { Plan, Refusal }
@@ -22,9 +23,20 @@ fn words_in(line: Str) -> List<Text> {
   line.trim_prefix("\u{feff}").cut('#').0.words().map(word => copy word)
 }
 
+// Lines end only at LF. An editor may start a new one at any of these too, and then a key that
+// seems to have its own line could really be part of a comment.
+fn is_line_break(c: Char) -> Bool {
+  c is '\r' | '\u{b}' | '\u{c}' | '\u{85}' | '\u{2028}' | '\u{2029}'
+}
+
 pub fn parse(text: Str) -> Plan {
   var lines = List<Line>()
   for index, line in text.lines() {
+    if unicode.trim(line).char_list().any(is_line_break) {
+      message = "there's an unusual line break in this line, so retype it"
+      fail Mistake { line_number: index + 1, message }
+    }
+
     words = words_in(line)
     if not words.is_empty() { lines.push(Line { number: index + 1, words }) }
   }
