@@ -73,6 +73,11 @@ fn load(file: cli.File) -> Plan {
   plan
 }
 
+// Whether this is the plan that was last turned into the text of a file.
+spec fn was_last_written(plan: Plan) -> Bool {
+  last plan_file.updated(_, _, written) returned _ and written == plan
+}
+
 // Every command that changes the plan goes through here. `change` returns what to print, and that's
 // only passed on once the plan is saved, so no key goes out without being recorded.
 fn change_plan<E>(
@@ -96,9 +101,13 @@ fn change_plan<E>(
     // The bytes that are saved read back as the changed plan.
     claim if succeeds {
       any plan_file.parse(written) returned read_back {
-        written.bytes == result
-          and any plan_file.updated(_, _, changed) returned _ { read_back == changed }
+        written.bytes == result and was_last_written(read_back)
       }
+    }
+
+    // The change starts from the plan that's in the file.
+    claim before plan_file.updated(_, original, _) {
+      any plan_file.parse(read) returned parsed { contents == read.bytes and parsed == original }
     }
 
     (text, before) = parse_plan(contents else fail io.error(file.path(), :missing))
@@ -204,9 +213,14 @@ fn run(command: Command) -> Text {
   claim if succeeds and command.must_save() { io.update returned _ }
   claim if not command.must_save() { io.update never called }
 
-  // If the file changes meanwhile, `issue` runs again, and it's the last run that's saved.
+  // The plan that's saved and the text that's printed come from the same change. If the file
+  // changes meanwhile, the command runs again, and it's the last run that counts.
   claim if succeeds and command is :issue(_, options) and not options.dry_run {
-    last issue(_, options) returned list and result == list
+    last issue(changed, options) returned list and result == list and was_last_written(changed)
+  }
+
+  claim if succeeds and command is :reserve(_, options) and not options.dry_run {
+    last reserve(changed, options) returned table and result == table and was_last_written(changed)
   }
 
   match command {
