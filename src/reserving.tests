@@ -112,7 +112,7 @@ fn four_cuts(masters: Str) -> Plan {
 
 test "a floor that's too small to divide is passed over" {
   plan = four_cuts("floor A 1111 shares 1 2 3\nfloor B 3333 shares 1")
-  expect refusal_of(plan, plan.keys[..1], 1, 1) == 0
+  expect refusal_of(plan, plan.keys[..1], 1, each(0, 1)) == 0
   expect refusal_of(plan, plan.keys, 1, 1) is none
 }
 
@@ -122,6 +122,24 @@ test "a branch that's too small is passed over, and a tenant may have all but on
   request = Request { floors: plan.keys, tenants: 1, doors: 20, positions: none, name: "Big" }
   [tenant] = reserve(edit plan, request) else panic("expected one tenant")
   expect tenant.cuts == [2, 3, 3, 3] and tenant.shares == [true, false, false, false]
+}
+
+// A part of this floor holds nine doors, and all of it holds 8 × 8.
+test "a tenant that only the whole floor would hold has to ask for it" {
+  var plan =
+    plan_file.parse("cuts 3\ndepths 0-9\nmax-step 9\nmin-difference 1\nfloor A 333 shares 1")
+  expect refusal_of(plan, plan.keys, 1, 40) == 0
+
+  request = Request { floors: plan.keys, tenants: 1, doors: 40, positions: [0], name: "Big" }
+  expect reserve(edit plan, request)[0].shares == [true, false, false]
+}
+
+// The step leaves the branches that start with 0, 1 and 2 too small, and they have hundreds of
+// possible masters between them.
+test "a branch that's too small is only tried once" {
+  var plan = plan_file.parse("cuts 5\ndepths 0-9\nmax-step 3\nmin-difference 2\nfloor A 55555")
+  request = Request { floors: plan.keys, tenants: 1, doors: 160, positions: [0], name: "Big" }
+  expect reserve(edit plan, request)[0].cuts[0] == 3
 }
 
 fn three_floors(difference: Str) -> Plan {
