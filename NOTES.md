@@ -1,7 +1,16 @@
 # Notes
 
 ## Open questions about the spec
-None.
+- **Should the larger figures from `count --find` be promised too?** They aren't, though they're
+  printed the same way. On the example plan, `--find 10000` shows 7,840 for Building and 492 for
+  Floor-1. Issuing those 7,840 succeeds, but leaves Floor-1 with 11 and the other floors with none.
+  `issue` could take a `--find` as well, or `count` could print a caution.
+- **Should `reserve` count the tenants that a floor already has?** It only spreads those of one
+  command, and starts with the first floor. So tenants who are reserved one at a time all go there
+  until it's full, unless `--under` names another.
+- **Should `reserve` follow the layout of a floor's existing tenants?** It tries the floor's free
+  positions from the left. If a tenant there shares only 5 and 6, it may find no room on that floor
+  until it's given `--shares 5,6`.
 
 ## Rules that must always hold
 1. No key opens a door outside its own group.
