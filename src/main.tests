@@ -269,6 +269,36 @@ test "a floor that needs larger branches still gets its share of the tenants" wi
   })
 }
 
+const inherited_floor = """
+  cuts 6
+  depths 0-9
+  max-step 7
+  min-difference 1 by 2
+  master Building 352641
+  floor Floor-1 572641 under Building shares 1 2
+  tenant Acme 572663 under Floor-1 shares 5 6
+
+  """
+
+test "a floor goes on with its tenants' positions, unless others are named" with scenarios {
+  expected = """
+    Tenant    Under    Shares
+    Tenant-1  Floor-1  57**00
+    Tenant-2  Floor-1  57**02
+    Tenant-3  Floor-1  57**04
+
+    The plan has room for 3 tenants, each with a master and 8 door keys.
+
+    """
+  with_plan(inherited_floor, () => {
+    expect run_command("reserve plan --tenants 38 --keys 8").stderr.contains("found room for 37 ")
+    expect run_command("reserve plan --tenants 3 --keys 8") == CommandResult { stdout: expected }
+
+    named = run_command("reserve plan --tenants 1 --keys 8 --shares 3,4")
+    expect named.exit_code == 1 and named.stdout == "" and named.stderr.contains("found room for 0")
+  })
+}
+
 test "tenants get the name that's asked for, with a number that's free" with scenarios {
   with_plan(small_office.replace("Upstairs", "Shop-1"), () => {
     expect run_command("reserve plan --tenants 1 --keys 1 --name Shop").stdout.contains("\nShop-2 ")
