@@ -37,6 +37,10 @@ pub fn Model.line_of(self, key: ModelKey) -> List<ModelKey> {
   [key] + @line_of(parent)
 }
 
+pub fn Model.masters_under(self, parent: Str) -> List<ModelKey> {
+  @keys.filter(key => not key.is_door() and key.parent == parent)
+}
+
 pub fn opens(cuts: [Int], pinned_for: [ModelKey]) -> Bool {
   every at in 0..cuts.size { pinned_for.any(key => key.cuts[at] == cuts[at]) }
 }

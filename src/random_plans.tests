@@ -142,6 +142,28 @@ pub fn random_separate_floors(seed: Int) -> Model {
   model
 }
 
+// The same building after some years. Its floors have tenants and other masters, issued or
+// reserved, which may share any positions and have tenants of their own.
+pub fn random_let_floors(seed: Int) -> Model {
+  var model = random_separate_floors(seed), rng = random.new(~seed)
+  for number in 0..rng.below(30) {
+    parents = model.keys.filter(key => not key.is_door() and key.parent is not none)
+    parent = copy parents[rng.below(parents.size)]
+    key = ModelKey {
+      name: "T{number}",
+      cuts: finish_cuts(edit rng, model, copy parent.cuts[..2], model.max_step),
+      parent: parent.name,
+      kind: if rng.chance(0.7) { "tenant" } else { "master" },
+      shares: [1, 2] + [3, 4, 5].filter(_ => rng.chance(0.5)),
+      is_reserved: rng.chance(0.3),
+    }
+
+    if model.tolerates(key) { model.keys.push(key) }
+  }
+
+  model
+}
+
 // How many of the models have such a key.
 fn count_with(models: [Model], is_such: fn(Model, ModelKey) -> Bool) -> Int {
   models.count(model => model.keys.any(key => is_such(model, key)))

@@ -1,6 +1,6 @@
 import ./issuing
-import ./random_plans { random_model, random_separate_floors }
-import ./model { ModelKey }
+import ./random_plans { random_let_floors, random_model, random_separate_floors }
+import ./model { Model, ModelKey }
 import ./plan_file
 
 type Few = Int where 0 <= it <= 3
@@ -103,6 +103,60 @@ test "a floor only falls behind the others once it has all that it could hold al
   placed = floors.map(floor => tenants.count(tenant => floor.is_above(tenant)))
   for at, count in placed {
     expect count == room[at] or placed.all(other => other <= count + 1)
+  }
+}
+
+// Reserves as many tenants as a refusal says there's room for on this floor.
+fn fill(edit plan: Plan, floor: Key, doors: Size, positions: List<Size>?) -> List<Key> {
+  var request = Request { floors: [floor], tenants: 9999, doors, positions, name: "K" }
+  found = reserve(edit plan, request).size catch e { e.found }
+  request.tenants = TenantCount.of(found) else return []
+  reserve(edit plan, request)
+}
+
+fn drawn_model(seed: Int, is_let: Bool) -> Model {
+  if is_let { random_let_floors(seed) } else { random_model(seed) }
+}
+
+test "a floor isn't full while a master would fit that's laid out like one that's there" (
+  seed: Int,
+  is_let: Bool,
+) {
+  start = drawn_model(seed, is_let)
+  before = plan_file.parse(start.text())
+  for floor in before.keys.filter(key => key.is_master()) {
+    var model = copy start, plan = copy before
+    for tenant in fill(edit plan, floor, 0, none) { model.expect_to_add(tenant, floor.name) }
+    for neighbor in start.masters_under(floor.name) {
+      expect not model.every_row()
+        .any(cuts => { model.permits(ModelKey { ..neighbor, name: "new", cuts }) })
+    }
+  }
+}
+
+// The positions that README.md says a floor tries, in order, counted from 0.
+fn layouts_for(model: Model, floor: Key) -> List<List<Size>> {
+  free = List.filled_by(model.cut_count, at => Size(at)).filter(at => not floor.shares[at])
+  var layouts = List<List<Size>>()
+  for size in reverse 1..free.size { layouts.push(copy free[..size]) }
+  layouts + model.masters_under(floor.name).map(key => key.shares.map(at => Size(at - 1)))
+}
+
+test "a floor gives out just what naming each of its layouts in turn would" (
+  seed: Int,
+  is_let: Bool,
+  doors: Few,
+) {
+  start = drawn_model(seed, is_let)
+  before = plan_file.parse(start.text())
+  for floor in before.keys.filter(key => key.is_master()) {
+    var named = copy before, plan = copy before, model = copy start
+    for positions in layouts_for(start, floor) { _ = fill(edit named, floor, doors, positions) }
+    _ = fill(edit plan, floor, doors, none)
+    expect plan.keys == named.keys
+
+    added = plan.keys[before.keys.size..]
+    for key in added { model.expect_to_add(key, plan.master_of(key)?.name else "") }
   }
 }
 
