@@ -8,9 +8,6 @@
 - **Should `reserve` count the tenants that a floor already has?** It only spreads those of one
   command, and starts with the first floor. So tenants who are reserved one at a time all go there
   until it's full, unless `--under` names another.
-- **Should `reserve` follow the layout of a floor's existing tenants?** It tries the floor's free
-  positions from the left. If a tenant there shares only 5 and 6, it may find no room on that floor
-  until it's given `--shares 5,6`.
 
 ## Rules that must always hold
 1. No key opens a door outside its own group.
@@ -21,6 +18,9 @@
 6. A count of candidates is exact, and is never passed off as the number of keys that fit together.
 7. What's reserved for a tenant stays theirs, and no key is handed out without being recorded.
 8. Keys that `count` says fit together can all be issued, in any order. README.md gives the terms.
+9. `reserve` does all that was asked or nothing.
+10. A floor gives out its own layouts before it follows its masters', so following them never costs
+    it a tenant.
 
 ## Other rules
 - The difference between two keys is a number of cuts that each differ by enough depths. A sum of
@@ -41,9 +41,9 @@
   another master's branch. A door that's already in the file may lie there.
 - A new tenant's branch holds no existing key, apart from the masters above it.
 - `reserve` gives a tenant a whole floor only if `--shares` asks for that.
-- Each floor gives out its smallest branches that hold the doors, and then the next size up. So the
-  tenants of one `reserve` may get branches of different sizes.
-- `reserve` gives up on a size of branch on a floor after 200 in a row were too small. When it
+- The tenants of one `reserve` may get branches of different sizes and positions, even on one floor.
+- A floor only follows the masters that were in the plan when the `reserve` began.
+- `reserve` gives up on a layout on a floor after 200 branches in a row were too small. When it
   fails, it says that the tenants can't fit only if there are too few candidates.
 - Issuing under a reserved master issues that master too, and any reserved master above it.
 - If a key is retired that's too close to a reserved key, or opens its lock, the plan is refused

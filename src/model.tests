@@ -72,15 +72,15 @@ pub fn Model.tolerates(self, key: ModelKey) -> Bool {
   if not in_branch(cuts, line) { return false }
   if not @retired.all(lost => @can_retire_beside(lost, key)) { return false }
 
-  @keys.all(other => {
-    other_line = @line_of(other)
-    if not @differ(cuts, other.cuts) or opens(cuts, other_line) { return false }
-    if line.has(other) { return true }
-    if opens(other.cuts, line) { return false }
-    key.is_door()
-      or other.is_door()
-      or not @every_row().any(row => in_branch(row, line) and in_branch(row, other_line))
-  })
+  for other in @keys {
+    if not @differ(cuts, other.cuts) or opens(cuts, @line_of(other)) { return false }
+    if not line.has(other) and opens(other.cuts, line) { return false }
+  }
+
+  if key.is_door() { return true }
+  branch = @every_row().filter(row => in_branch(row, line))
+  rivals = @keys.filter(other => not other.is_door() and not line.has(other))
+  rivals.map(rival => @line_of(rival)).all(theirs => not branch.any(row => in_branch(row, theirs)))
 }
 
 // Whether the program could make this key.

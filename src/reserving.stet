@@ -69,45 +69,58 @@ pub fn reserve(edit plan: Plan, request: Request) -> List<Key> {
   fail TooFewBranches { found: tenants.size, wanted: request.tenants, is_impossible }
 }
 
-// The positions for a tenant to share in a floor's smallest branches, whose doors differ only in
-// the last of the floor's own. A tenant is never given a whole floor this way.
-fn smallest_layout(floor: Key) -> List<Size>? {
-  open = List.filled_by(floor.shares.size, at => Size(at)).filter(at => not floor.shares[at])
-  if open.size < 2 { return none }
-  copy open[..open.size - 1]
+// The positions that a tenant's master shares, besides those of its floor.
+type Layout = List<Size>
+
+fn positions_where(key: Key, is_shared: Bool) -> Layout {
+  List.filled_by(key.shares.size, at => Size(at)).filter(at => key.shares[at] == is_shared)
 }
 
-// A floor, and the search for its branches of one size.
-type Floor { master: Key, positions: List<Size>, search: candidates.Candidates }
+// The layouts that a floor gives out, in order. Its small branches come first, because they leave
+// the most room for later, and none is the whole floor. A master that shares other positions may
+// cut across all of those, so the layout of each master on the floor follows.
+fn Request.layouts_for(self, plan: Plan, floor: Key) -> List<Layout> {
+  claim if @positions is some(positions) { result == [positions] }
 
-fn Floor.new(plan: Plan, master: Key, positions: [Size]) -> Floor {
-  claim result.master == master and result.positions == positions
+  if @positions is some(positions) { return [positions] }
 
-  Floor { master, positions, search: candidates.for_master(plan, master, positions) }
+  free = positions_where(floor, is_shared: false)
+  var layouts = List<Layout>()
+  for size in reverse 1..free.size { layouts.push(copy free[..size]) }
+  masters = plan.keys.filter(key => key.is_master() and floor.is_directly_above(key))
+  layouts + masters.map(master => positions_where(master, is_shared: true))
+}
+
+// A floor, and the search for its branches of one layout.
+type Floor {
+  master: Key,
+  layout: Layout,
+  search: candidates.Candidates,
+  later: Deque<Layout>,  // what to go on with when this layout runs out
 }
 
 spec fn Floor.is_from(self, request: Request) -> Bool {
-  request.floors.has(@master) and (request.positions is none or request.positions == @positions)
+  request.floors.has(@master)
+    and if request.positions is some(positions) { @layout == positions and @later.is_empty() }
 }
 
-// The same floor with branches of the next size up, unless the request has fixed their size.
-fn Floor.enlarged(self, plan: Plan, request: Request) -> Floor? {
-  claim if result is some(floor) and @is_from(request) { floor.is_from(request) }
+// Returns none if the floor can't be divided.
+fn Floor.new(plan: Plan, request: Request, master: Key) -> Floor? {
+  proved require request.floors.has(master)
+  claim if result is some(floor) { floor.is_from(request) }
 
-  if request.positions is not none or @positions.size <= 1 { return none }
-  Floor(plan, @master, @positions[..@positions.size - 1])
+  var later = Deque.of(request.layouts_for(plan, master))
+  layout = try later.pop_front()
+  Floor { master, search: candidates.for_master(plan, master, layout), layout, later }
 }
 
-// The floors take turns. Each gives out its small branches first, because they leave the most room
-// for later, and drops out when it has none left of any size. Returns the tenants that were placed.
+// The floors take turns, and each drops out when it has no branch left of any layout. Returns the
+// tenants that were placed.
 fn place_tenants(edit plan: Plan, request: Request) -> List<Key> {
   claim request.is_recorded(result, old plan, plan)
 
   var turns = Deque<Floor>()
-  for master in request.floors {
-    positions = request.positions else smallest_layout(master) else continue
-    turns.push_back(Floor(plan, master, positions))
-  }
+  for master in request.floors { turns.push_back(Floor(plan, request, master) else continue) }
 
   var tenants = List<Key>(), namer = Namer(plan)
   while tenants.size < request.tenants {
@@ -115,11 +128,7 @@ fn place_tenants(edit plan: Plan, request: Request) -> List<Key> {
     invariant request.is_recorded(tenants, old plan, plan)
 
     var floor = turns.pop_front() else break
-    (found, doors) = floor.find_branch(plan, request) else {
-      if floor.enlarged(plan, request) is some(larger) { turns.push_front(larger) }
-      continue
-    }
-
+    (found, doors) = floor.next_branch(plan, request) else continue
     turns.push_back(floor)
 
     tenant = Key { ..found, name: namer.tenant(request.name) }
@@ -158,11 +167,33 @@ fn add_branch(edit plan: Plan, edit namer: Namer, tenant: Key, doors: [Cuts]) {
   }
 }
 
+// Returns a tenant's master and the cuts of its doors, or none if the floor is full.
+fn Floor.next_branch(edit self, plan: Plan, request: Request) -> (Key, List<Cuts>)? {
+  proved require @is_from(request)
+  claim @is_from(request)
+  claim if result is some((tenant, doors)) {
+    request.is_met_by(tenant) and doors.size == request.doors
+  }
+
+  if @find_branch(plan, request) is some(branch) { return branch }
+
+  // Many masters may have the same layout. Until the plan changes, one search answers for them all.
+  var tried = Set<Layout>()
+  while @later.pop_front() is some(layout) {
+    if not tried.add(layout) { continue }
+    @search = candidates.for_master(plan, @master, layout)
+    @layout = layout
+    if @find_branch(plan, request) is some(branch) { return branch }
+  }
+
+  none
+}
+
 // A long key has too many branches to try them all. After this many in a row have been too small,
-// the rest of that size are taken to be the same.
+// the rest of that layout are taken to be the same.
 const patience = 200
 
-// Returns a tenant's master, and the cuts of its doors.
+// Looks only among the branches of the layout that's being searched.
 fn Floor.find_branch(edit self, plan: Plan, request: Request) -> (Key, List<Cuts>)? {
   proved require @is_from(request)
   claim @is_from(request)
@@ -171,7 +202,7 @@ fn Floor.find_branch(edit self, plan: Plan, request: Request) -> (Key, List<Cuts
   }
 
   for _ in 0..patience {
-    tenant = Key(request.name, :tenant, try @search.next(), @master, @positions, is_reserved: true)
+    tenant = Key(request.name, :tenant, try @search.next(), @master, @layout, is_reserved: true)
     doors = candidates.more_doors(plan, tenant, [], request.doors)
     if doors.size == request.doors { return (tenant, doors) }
     @search.avoid_branch(tenant)

@@ -114,17 +114,20 @@ fn fill(edit plan: Plan, floor: Key, doors: Size, positions: List<Size>?) -> Lis
   reserve(edit plan, request)
 }
 
-fn drawn_model(seed: Int, is_let: Bool) -> Model {
-  if is_let { random_let_floors(seed) } else { random_model(seed) }
+// A building with its floors, or a plan of any shape with all its masters.
+fn drawn_floors(seed: Int, is_let: Bool) -> (Model, Plan, List<Key>) {
+  model = if is_let { random_let_floors(seed) } else { random_model(seed) }
+  plan = plan_file.parse(model.text())
+  floors = plan.keys.filter(key => if is_let { key.kind == :floor } else { key.is_master() })
+  (model, plan, floors)
 }
 
 test "a floor isn't full while a master would fit that's laid out like one that's there" (
   seed: Int,
   is_let: Bool,
 ) {
-  start = drawn_model(seed, is_let)
-  before = plan_file.parse(start.text())
-  for floor in before.keys.filter(key => key.is_master()) {
+  (start, before, floors) = drawn_floors(seed, is_let)
+  for floor in floors {
     var model = copy start, plan = copy before
     for tenant in fill(edit plan, floor, 0, none) { model.expect_to_add(tenant, floor.name) }
     for neighbor in start.masters_under(floor.name) {
@@ -147,9 +150,8 @@ test "a floor gives out just what naming each of its layouts in turn would" (
   is_let: Bool,
   doors: Few,
 ) {
-  start = drawn_model(seed, is_let)
-  before = plan_file.parse(start.text())
-  for floor in before.keys.filter(key => key.is_master()) {
+  (start, before, floors) = drawn_floors(seed, is_let)
+  for floor in floors {
     var named = copy before, plan = copy before, model = copy start
     for positions in layouts_for(start, floor) { _ = fill(edit named, floor, doors, positions) }
     _ = fill(edit plan, floor, doors, none)
@@ -168,6 +170,12 @@ test "a floor that's too small to divide is passed over" {
   plan = four_cuts("floor A 1111 shares 1 2 3\nfloor B 3333 shares 1")
   expect refusal_of(plan, plan.keys[..1], 1, each(0, 1)) == 0
   expect refusal_of(plan, plan.keys, 1, 1) is none
+}
+
+// Only the last cut is free, so Kiosk has no doors, and nor can anyone who is laid out like it.
+test "a floor that's too small to divide still follows a master that has divided it" {
+  plan = four_cuts("floor A 1111 shares 1 2 3\ntenant Kiosk 1112 under A shares 4")
+  expect refusal_of(plan, plan.keys[..1], 2, 0) == 1
 }
 
 // Within the step and without a 3, there are 13 rows that start with 1, and 21 that start with 2.
