@@ -299,6 +299,63 @@ test "a floor goes on with its tenants' positions, unless others are named" with
   })
 }
 
+// The table's rows from a reserve that has to succeed.
+fn reserved_rows(options: Str) -> List<Text> {
+  outcome = run_command("reserve plan --keys 8 {options}")
+  expect outcome.exit_code == 0
+  outcome.stdout.cut_text("\n\n").0.lines()[1..].map(line => copy line)
+}
+
+test "tenants who sign one at a time are spread over the floors" with scenarios {
+  with_plan(example_office, () => {
+    expect reserved_rows("--tenants 1") == ["Tenant-1  Floor-2  7100**"]
+    expect reserved_rows("--tenants 2")
+      == ["Tenant-2  Floor-3  1300**", "Tenant-3  Floor-1  5700**"]
+
+    for _ in 3..20 { _ = reserved_rows("--tenants 1") }
+    plan = read_file("plan") else panic("the plan is gone")
+    expect [1, 2, 3].map(floor => plan.count("under Floor-{floor}")) == [7, 7, 7]
+  })
+}
+
+const mixed_floors = """
+  cuts 6
+  depths 0-9
+  max-step 7
+  min-difference 1 by 2
+  master Building 352641
+  floor Floor-1 572641 under Building shares 1 2
+  floor Floor-2 712641 under Building shares 1 2
+  floor Floor-3 132641 under Building shares 1 2
+  tenant Acme 572663 under Floor-1 shares 5 6
+  reserved tenant Birch 714841 under Floor-2 shares 3 4
+  master Plant 134841 under Floor-3 shares 3 4
+
+  """
+
+test "issued and reserved tenants count against a floor, and other masters don't" with scenarios {
+  expected = """
+    Tenant    Under    Shares
+    Tenant-1  Floor-3  1300**
+    Tenant-2  Floor-1  57**00
+    Tenant-3  Floor-2  7100**
+    Tenant-4  Floor-3  1302**
+
+    The plan has room for 4 tenants, each with a master and 8 door keys.
+
+    """
+  with_plan(mixed_floors, () => {
+    expect run_command("reserve plan --tenants 4 --keys 8") == CommandResult { stdout: expected }
+  })
+}
+
+test "a tie goes to the master that --under names first" with scenarios {
+  with_plan(mixed_floors.replace("floor ", "master "), () => {
+    expect reserved_rows("--tenants 3 --under Floor-2 --under Floor-3 --under Floor-1")
+      == ["Tenant-1  Floor-3  1300**", "Tenant-2  Floor-2  7100**", "Tenant-3  Floor-3  1302**"]
+  })
+}
+
 test "tenants get the name that's asked for, with a number that's free" with scenarios {
   with_plan(small_office.replace("Upstairs", "Shop-1"), () => {
     expect run_command("reserve plan --tenants 1 --keys 1 --name Shop").stdout.contains("\nShop-2 ")
