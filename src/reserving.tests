@@ -1,3 +1,4 @@
+import random
 import ./issuing
 import ./random_plans { random_let_floors, random_model, random_separate_floors }
 import ./model { Model, ModelKey }
@@ -160,6 +161,51 @@ test "a floor gives out just what naming each of its layouts in turn would" (
     added = plan.keys[before.keys.size..]
     for key in added { model.expect_to_add(key, plan.master_of(key)?.name else "") }
   }
+}
+
+// Returns the floor that each new tenant went to.
+fn floors_taken(edit plan: Plan, floors: [Key], tenants: TenantCount, doors: Size) -> List<Text> {
+  placed = reserve(edit plan, Request { floors, tenants, doors, positions: none, name: "K" })
+  placed.map(tenant => plan.master_of(tenant)?.name else "")
+}
+
+test "each tenant goes to the first floor with the fewest tenants, of those that have room" (
+  seed: Int,
+  doors: Few,
+) {
+  (model, before, in_line_order) = drawn_floors(seed, is_let: true)
+  var floors = copy in_line_order, rng = random.new(seed)
+  rng.shuffle(edit floors)
+
+  var room = floors.map(floor => Int(refusal_of(before, [floor], 9999, doors) else panic("no end")))
+  var counts = floors.map(floor => model.masters_under(floor.name).count(k => k.kind == "tenant"))
+  var expected = List<Text>()
+  for fewest in 0..counts.sum() + room.sum() {
+    for at, floor in floors {
+      if counts[at] != fewest or room[at] == 0 { continue }
+      expected.push(floor.name)
+      counts[at] += 1
+      room[at] -= 1
+    }
+  }
+
+  var plan = copy before
+  expect expected.is_empty() or floors_taken(edit plan, floors, expected.size, doors) == expected
+}
+
+test "while every floor has room, one command spreads tenants as several do" (
+  seed: Int,
+  is_let: Bool,
+  doors: Few,
+) {
+  (_, before, floors) = drawn_floors(seed, is_let)
+  var singly = copy before, expected = List<Text>()
+  while expected.size < 12 and floors.all(floor => refusal_of(singly, [floor], 1, doors) is none) {
+    expected += floors_taken(edit singly, floors, 1, doors)
+  }
+
+  var plan = copy before
+  expect expected.is_empty() or floors_taken(edit plan, floors, expected.size, doors) == expected
 }
 
 fn four_cuts(masters: Str) -> Plan {
