@@ -5,9 +5,6 @@
   printed the same way. On the example plan, `--find 10000` shows 7,840 for Building and 492 for
   Floor-1. Issuing those 7,840 succeeds, but leaves Floor-1 with 11 and the other floors with none.
   `issue` could take a `--find` as well, or `count` could print a caution.
-- **Should `reserve` count the tenants that a floor already has?** It only spreads those of one
-  command, and starts with the first floor. So tenants who are reserved one at a time all go there
-  until it's full, unless `--under` names another.
 
 ## Rules that must always hold
 1. No key opens a door outside its own group.
@@ -21,6 +18,8 @@
 9. `reserve` does all that was asked or nothing.
 10. A floor gives out its own layouts before it follows its masters', so following them never costs
     it a tenant.
+11. While every floor has room, tenants who need the same number of keys are spread alike, whether
+    they're reserved in one command or one at a time.
 
 ## Other rules
 - The difference between two keys is a number of cuts that each differ by enough depths. A sum of

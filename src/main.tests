@@ -238,8 +238,8 @@ test "keys taken all at once leave another branch its last key" with scenarios {
 test "reserve sets branches aside, and issue hands out their keys later" with scenarios {
   expected = """
     Tenant    Under     Shares
-    Tenant-1  Ground    21**
-    Tenant-2  Upstairs  31**
+    Tenant-1  Upstairs  31**
+    Tenant-2  Ground    21**
 
     The plan has room for 2 tenants, each with a master and 1 door key.
 
@@ -252,20 +252,21 @@ test "reserve sets branches aside, and issue hands out their keys later" with sc
     expect run_command(command) == CommandResult { stdout: expected }
     expect run_command("issue plan --under Tenant-2 --keys 1").exit_code == 0
     expect read_file("plan") == small_office + """
-      reserved tenant Tenant-1 2114 under Ground shares 1 2
-      reserved door Tenant-1.1 2121 under Tenant-1
-      tenant Tenant-2 3114 under Upstairs shares 1 2
-      door Tenant-2.1 3121 under Tenant-2
+      reserved tenant Tenant-1 3114 under Upstairs shares 1 2
+      reserved door Tenant-1.1 3121 under Tenant-1
+      tenant Tenant-2 2114 under Ground shares 1 2
+      door Tenant-2.1 2121 under Tenant-2
 
       """
   })
 }
 
 // Floor-2's own last cut leaves its smallest branches eight doors, where the others' have nine.
+// Floor-1 has Acme already.
 test "a floor that needs larger branches still gets its share of the tenants" with scenarios {
   with_plan(example_office.replace("712641", "712645").replace(" by 2", ""), () => {
     table = run_command("reserve plan --tenants 20 --keys 9").stdout
-    expect ["Floor-1", "Floor-2", "Floor-3"].map(floor => table.count(floor)) == [7, 7, 6]
+    expect ["Floor-1", "Floor-2", "Floor-3"].map(floor => table.count(floor)) == [6, 7, 7]
   })
 }
 

@@ -9,7 +9,7 @@ import ./plan { Plan }
 pub type TenantCount = Int where it >= 1
 
 pub data Request {
-  floors: List<Key>,  // the masters to spread the tenants over, each listed once
+  floors: List<Key>,  // the masters to spread the tenants over, each once. The first wins a tie.
   tenants: TenantCount,
   doors: Size,             // for each tenant, besides its master
   positions: List<Size>?,  // what a tenant's master shares, or none to leave that to the search
@@ -94,6 +94,7 @@ fn Request.layouts_for(self, plan: Plan, floor: Key) -> List<Layout> {
 // A floor, and the search for its branches of one layout.
 type Floor {
   master: Key,
+  tenant_count: Size,  // directly under it, whether issued, reserved or just placed
   layout: Layout,
   search: candidates.Candidates,
   later: Deque<Layout>,  // what to go on with when this layout runs out
@@ -111,31 +112,41 @@ fn Floor.new(plan: Plan, request: Request, master: Key) -> Floor? {
 
   var later = Deque.of(request.layouts_for(plan, master))
   layout = try later.pop_front()
-  Floor { master, search: candidates.for_master(plan, master, layout), layout, later }
+  Floor {
+    master,
+    tenant_count: plan.keys.count(key => key.kind == :tenant and master.is_directly_above(key)),
+    search: candidates.for_master(plan, master, layout),
+    layout,
+    later,
+  }
 }
 
-// The floors take turns, and each drops out when it has no branch left of any layout. Returns the
-// tenants that were placed.
+// Each tenant goes to the first floor with the fewest tenants, of those that aren't full. Returns
+// the tenants that were placed.
 fn place_tenants(edit plan: Plan, request: Request) -> List<Key> {
   claim request.is_recorded(result, old plan, plan)
 
-  var turns = Deque<Floor>()
-  for master in request.floors { turns.push_back(Floor(plan, request, master) else continue) }
+  var open = List<Floor>()
+  for master in request.floors { open.push(Floor(plan, request, master) else continue) }
 
   var tenants = List<Key>(), namer = Namer(plan)
   while tenants.size < request.tenants {
-    invariant every floor in turns { floor.is_from(request) }
+    invariant every floor in open { floor.is_from(request) }
     invariant request.is_recorded(tenants, old plan, plan)
 
-    var floor = turns.pop_front() else break
-    (found, doors) = floor.next_branch(plan, request) else continue
-    turns.push_back(floor)
+    turn = open.find_min_by(floor => floor.tenant_count) else break
+    (found, doors) = open[turn].next_branch(plan, request) else {
+      _ = open.remove(turn)
+      continue
+    }
+
+    open[turn].tenant_count += 1
 
     tenant = Key { ..found, name: namer.tenant(request.name) }
     first_new = plan.keys.size
     add_branch(edit plan, edit namer, tenant, doors)
     for key in plan.keys[first_new..] {
-      for at in 0..turns.size { turns[at].search.avoid(key) }
+      for at in 0..open.size { open[at].search.avoid(key) }
     }
 
     tenants.push(tenant)
