@@ -319,6 +319,15 @@ test "tenants who sign one at a time are spread over the floors" with scenarios 
   })
 }
 
+// Here many branches are too small with the first master that they could have, but not with the
+// one that's left once a neighbor has moved in.
+test "one command finds the room that tenants who sign one at a time would" with scenarios {
+  with_plan(example_office.replace("min-difference 1 by 2", "min-difference 2"), () => {
+    rows = reserved_rows("--tenants 90 {each("", "--shares 3,4")}")
+    expect every at, row in rows { row.contains(["Floor-2", "Floor-3", "Floor-1"][at % 3]) }
+  })
+}
+
 const mixed_floors = """
   cuts 6
   depths 0-9
