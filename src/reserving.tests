@@ -138,6 +138,21 @@ test "a floor isn't full while a master would fit that's laid out like one that'
   }
 }
 
+// These floors' branches hold up to three doors or so, depending on which master they get.
+test "a floor that one command has filled has no room for the next" (seed: Int) {
+  before = plan_file.parse(random_separate_floors(seed).text())
+  choices: List<List<Size>?> = [none, [2], [3], [4]]
+  for floor in before.keys.filter(key => key.kind == :floor) {
+    for positions in choices {
+      for doors in 1..=3 {
+        var plan = copy before
+        _ = fill(edit plan, floor, doors, positions)
+        expect fill(edit plan, floor, doors, positions).is_empty()
+      }
+    }
+  }
+}
+
 // The positions that README.md says a floor tries, in order, counted from 0.
 fn layouts_for(model: Model, floor: Key) -> List<List<Size>> {
   free = List.filled_by(model.cut_count, at => Size(at)).filter(at => not floor.shares[at])
