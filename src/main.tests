@@ -323,8 +323,13 @@ test "tenants who sign one at a time are spread over the floors" with scenarios 
 // one that's left once a neighbor has moved in.
 test "one command finds the room that tenants who sign one at a time would" with scenarios {
   with_plan(example_office.replace("min-difference 1 by 2", "min-difference 2"), () => {
-    rows = reserved_rows("--tenants 90 {each("", "--shares 3,4")}")
-    expect every at, row in rows { row.contains(["Floor-2", "Floor-3", "Floor-1"][at % 3]) }
+    (shares, in_turn) = each(("--shares 3,4", 90), ("", 84))
+    rows = reserved_rows("--tenants 90 {shares}")
+    expect every at in 0..in_turn { rows[at].contains(["Floor-2", "Floor-3", "Floor-1"][at % 3]) }
+
+    // Floor-1 only drops out if it has given out a large branch, and so is really full.
+    one_more = run_command("reserve plan --tenants 1 --keys 8 --under Floor-1 {shares}")
+    expect one_more.exit_code == if in_turn == rows.size { 0 } else { 1 }
   })
 }
 

@@ -95,14 +95,14 @@ fn Request.layouts_for(self, plan: Plan, floor: Key) -> List<Layout> {
 type Floor {
   master: Key,
   tenant_count: Size,  // directly under it, whether issued, reserved or just placed
-  layout: Layout,
+  layouts: List<Layout>,
+  current: Size = 0,  // the layout that's being searched
   search: candidates.Candidates,
-  later: Deque<Layout>,  // what to go on with when this layout runs out
 }
 
 spec fn Floor.is_from(self, request: Request) -> Bool {
   request.floors.has(@master)
-    and if request.positions is some(positions) { @layout == positions and @later.is_empty() }
+    and if request.positions is some(positions) { @layouts == [positions] }
 }
 
 // Returns none if the floor can't be divided.
@@ -110,14 +110,12 @@ fn Floor.new(plan: Plan, request: Request, master: Key) -> Floor? {
   proved require request.floors.has(master)
   claim if result is some(floor) { floor.is_from(request) }
 
-  var later = Deque.of(request.layouts_for(plan, master))
-  layout = try later.pop_front()
+  layouts = request.layouts_for(plan, master)
   Floor {
     master,
     tenant_count: plan.keys.count(key => key.kind == :tenant and master.is_directly_above(key)),
-    search: candidates.for_master(plan, master, layout),
-    layout,
-    later,
+    search: candidates.for_master(plan, master, try layouts.first()),
+    layouts,
   }
 }
 
@@ -188,12 +186,13 @@ fn Floor.next_branch(edit self, plan: Plan, request: Request) -> (Key, List<Cuts
 
   if @find_branch(plan, request) is some(branch) { return branch }
 
-  // Many masters may have the same layout. Until the plan changes, one search answers for them all.
+  // After the last layout comes the first again, since a branch that was too small may get a better
+  // master once its neighbors are placed. So the floor is only full if a new command would say so.
   var tried = Set<Layout>()
-  while @later.pop_front() is some(layout) {
-    if not tried.add(layout) { continue }
-    @search = candidates.for_master(plan, @master, layout)
-    @layout = layout
+  for _ in 0..@layouts.size {
+    @current = (@current + 1) % @layouts.size
+    if not tried.add(@layouts[@current]) { continue }  // Many masters may have the same layout.
+    @search = candidates.for_master(plan, @master, @layouts[@current])
     if @find_branch(plan, request) is some(branch) { return branch }
   }
 
@@ -213,7 +212,8 @@ fn Floor.find_branch(edit self, plan: Plan, request: Request) -> (Key, List<Cuts
   }
 
   for _ in 0..patience {
-    tenant = Key(request.name, :tenant, try @search.next(), @master, @layout, is_reserved: true)
+    cuts = try @search.next()
+    tenant = Key(request.name, :tenant, cuts, @master, @layouts[@current], is_reserved: true)
     doors = candidates.more_doors(plan, tenant, [], request.doors)
     if doors.size == request.doors { return (tenant, doors) }
     @search.avoid_branch(tenant)

@@ -161,17 +161,39 @@ fn layouts_for(model: Model, floor: Key) -> List<List<Size>> {
   layouts + model.masters_under(floor.name).map(key => key.shares.map(at => Size(at - 1)))
 }
 
-test "a floor gives out just what naming each of its layouts in turn would" (
+// Reserves what one search for these positions finds, and returns whether that was anything.
+fn search_once(edit plan: Plan, master: Key, doors: Size, positions: List<Size>) -> Bool {
+  request = Request { floors: [master], tenants: 1, doors, positions, name: "K" }
+  var floor = Floor(plan, request, master) else panic("the positions were named")
+  var namer = Namer(plan), has_found = false
+  while floor.find_branch(plan, request) is some((found, door_cuts)) {
+    first_new = plan.keys.size
+    add_branch(edit plan, edit namer, Key { ..found, name: namer.tenant("K") }, door_cuts)
+    for key in plan.keys[first_new..] { floor.search.avoid(key) }
+    has_found = true
+  }
+
+  has_found
+}
+
+test "a floor gives out what a search of each layout in turn finds, until a round finds nothing" (
   seed: Int,
   is_let: Bool,
   doors: Few,
 ) {
   (start, before, floors) = drawn_floors(seed, is_let)
   for floor in floors {
-    var named = copy before, plan = copy before, model = copy start
-    for positions in layouts_for(start, floor) { _ = fill(edit named, floor, doors, positions) }
+    var expected = copy before, has_found = true
+    while has_found {
+      has_found = false
+      for positions in layouts_for(start, floor) {
+        if search_once(edit expected, floor, doors, positions) { has_found = true }
+      }
+    }
+
+    var plan = copy before, model = copy start
     _ = fill(edit plan, floor, doors, none)
-    expect plan.keys == named.keys
+    expect plan.keys == expected.keys
 
     added = plan.keys[before.keys.size..]
     for key in added { model.expect_to_add(key, plan.master_of(key)?.name else "") }
@@ -208,19 +230,26 @@ test "each tenant goes to the first floor with the fewest tenants, of those that
   expect expected.is_empty() or floors_taken(edit plan, floors, expected.size, doors) == expected
 }
 
+fn has_room_everywhere(plan: Plan, floors: [Key], doors: Size) -> Bool {
+  floors.all(floor => refusal_of(plan, [floor], 1, doors) is none)
+}
+
 test "while every floor has room, one command spreads tenants as several do" (
   seed: Int,
   is_let: Bool,
   doors: Few,
 ) {
   (_, before, floors) = drawn_floors(seed, is_let)
-  var singly = copy before, expected = List<Text>()
-  while expected.size < 12 and floors.all(floor => refusal_of(singly, [floor], 1, doors) is none) {
-    expected += floors_taken(edit singly, floors, 1, doors)
-  }
+  var singly = copy before, together = copy before, expected = List<Text>()
+  for tenants in 1..=12 {
+    // The two may choose different branches, so a floor can fill sooner in either.
+    if not has_room_everywhere(singly, floors, doors) { return }
+    if not has_room_everywhere(together, floors, doors) { return }
 
-  var plan = copy before
-  expect expected.is_empty() or floors_taken(edit plan, floors, expected.size, doors) == expected
+    expected += floors_taken(edit singly, floors, 1, doors)
+    together = copy before
+    expect floors_taken(edit together, floors, tenants, doors) == expected
+  }
 }
 
 fn four_cuts(masters: Str) -> Plan {
