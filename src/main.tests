@@ -129,6 +129,14 @@ test "an issue that can't be done changes nothing" with scenarios {
   })
 }
 
+test "an issue under two masters is refused" with scenarios {
+  with_plan(example_office, () => {
+    outcome = run_command("issue plan --under Floor-1 --under Floor-2 --keys 2")
+    expect outcome.exit_code == 2 and outcome.stdout == "" and outcome.stderr.contains("--under")
+    expect read_file("plan") == example_office
+  })
+}
+
 // Runs count, and returns Reserved plus Compatible from this master's row.
 fn allowance_of(master: Str) -> Int {
   table = run_command("count plan").stdout.replace(",", "").replace("+", "")
