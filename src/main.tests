@@ -137,6 +137,32 @@ test "an issue under two masters is refused" with scenarios {
   })
 }
 
+// One --under on a command line.
+data Under { master: u8, is_joined: Bool, is_before_plan: Bool }
+type Unders = List<Under> where it.size <= 3
+
+test "an issue is for the one master that's named, or else does nothing" (
+  unders: Unders,
+  is_dry_run: Bool,
+) with scenarios {
+  var arguments = "plan --keys 1{if is_dry_run { " --dry-run" } else { "" }}", name = ""
+  for under in unders {
+    name = ["Building", "Ground", "Acme"][under.master % 3]
+    option = "--under{if under.is_joined { "=" } else { " " }}{name}"
+    arguments = if under.is_before_plan { "{option} {arguments}" } else { "{arguments} {option}" }
+  }
+
+  with_plan(small_office, () => {
+    outcome = run_command("issue {arguments}")
+    if unders.size == 1 {
+      expect outcome.exit_code == 0 and outcome.stdout.lines()[1].words().get(3) == name
+    } else {
+      expect outcome.exit_code == 2 and outcome.stdout == "" and outcome.stderr.contains("--under")
+      expect read_file("plan") == small_office
+    }
+  })
+}
+
 // Runs count, and returns Reserved plus Compatible from this master's row.
 fn allowance_of(master: Str) -> Int {
   table = run_command("count plan").stdout.replace(",", "").replace("+", "")
