@@ -48,6 +48,7 @@
 - A floor only follows the masters that were in the plan when the `reserve` began.
 - `reserve` gives up on a layout on a floor after 200 branches in a row were too small. When it
   fails, it says that the tenants can't fit only if there are too few candidates.
+- A repeated option takes its last value, apart from `--under`.
 - Issuing under a reserved master issues that master too, and any reserved master above it.
 - If a key is retired that's too close to a reserved key, or opens its lock, the plan is refused
   until the reserved line is deleted.

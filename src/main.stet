@@ -244,6 +244,14 @@ fn report_error(exit_code: u8, message: Str) -> u8 {
   io.report(exit_code, "keyroom: {system.unquoted_line(message)}")
 }
 
+// cli keeps only the last value of a repeated option, and for a list its help would invite several.
+// Before a `--`, any argument that looks like an option is one.
+fn times_given(option: Str) -> Int {
+  arguments = Env.args()
+  end = arguments.find_where(argument => argument == "--") else arguments.size
+  arguments[..end].count(argument => argument.cut('=').0 == option)
+}
+
 fn main() -> u8 {
   // Nothing is printed until the command has succeeded, and so has saved what it issued.
   claim before io.write_stdout(printed) {
@@ -253,6 +261,10 @@ fn main() -> u8 {
   claim never uses Stdout except [io.write_stdout, cli.read, cli.report]
 
   keyroom = cli.read<Keyroom>("keyroom") catch e { return cli.report(e) }
+  if keyroom.command is :issue(_, _) and times_given("--under") > 1 {
+    return report_error(bad_input, "issue takes --under only once, so run it for each master")
+  }
+
   output = run(keyroom.command) catch failure {
     return match failure {
       io.Error(e) => report_error(bad_input, "{e}")

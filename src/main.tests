@@ -137,6 +137,14 @@ test "an issue under two masters is refused" with scenarios {
   })
 }
 
+test "another option may be repeated, and a plan's file may be named like --under" with scenarios {
+  with_plan(small_office, () => {
+    write_file("--under", small_office)
+    expect run_command("issue --under Acme --keys 5 --keys 1 -- --under").exit_code == 0
+    expect read_file("--under") == "{small_office}door Acme.2 2521 under Acme\n"
+  })
+}
+
 // One --under on a command line.
 data Under { master: u8, is_joined: Bool, is_before_plan: Bool }
 type Unders = List<Under> where it.size <= 3
