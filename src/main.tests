@@ -224,6 +224,26 @@ const count_legend = """
 
   """
 
+const caution =
+  "These figures aren't promised. For what each branch can be issued, count without --find.\n"
+
+test "a count of more than 5,000 keys says that it isn't promised" with scenarios {
+  table = """
+    Branch     Shares  Issued  Reserved  Candidates  Compatible
+    Building   ******       0         0     725,012       7,840
+      Floor-1  57****       0         0       8,051         492
+        Acme   5748**       1         0          59          18
+      Floor-2  71****       0         0       7,612         424
+      Floor-3  13****       0         0       8,339         470
+    Total                   1         0     749,073       9,244
+
+    """
+  with_plan(example_office, () => {
+    expect run_command("count plan --find 10000")
+      == CommandResult { stdout: "{table}\n{count_legend}{caution}" }
+  })
+}
+
 test "keys taken one at a time leave another branch its last key" with scenarios {
   table = """
     Branch    Shares  Issued  Reserved  Candidates  Compatible
@@ -235,7 +255,8 @@ test "keys taken one at a time leave another branch its last key" with scenarios
     """
   heading = "Key         Kind  Cuts  Master    Lock accepts\n"
   with_plan(tiny_office("1233", "1212", "1222"), () => {
-    expect run_command("count plan") == CommandResult { stdout: "{table}\n{count_legend}" }
+    expect run_command(each("count plan", "count plan --find 10000"))
+      == CommandResult { stdout: "{table}\n{count_legend}" }
     expect run_issue("Building", 1)
       == CommandResult { stdout: "{heading}Building.1  door  1111  Building  1 1/2 1/3 1/3\n" }
     expect run_issue("Building", 1)
