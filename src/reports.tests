@@ -54,6 +54,27 @@ test "each row of a count is about its own master, below the masters above it" (
   expect total[4].ends_with("+") == rows.any(row => row[5].ends_with("+"))
 }
 
+// The keys are only counted, so the master's own stands in for each.
+test "a count ends with a caution just when its total is past what's promised" (
+  seed: Int,
+  offset: i8,
+  has_more: Bool,
+) {
+  plan = plan_file.parse(random_model(seed).text())
+  for total in [0, 4999, 5000, 5001, 5000 + 39 * Int(offset)] {
+    var branches = capacity.survey(plan, 0)
+    for at in 0..total {
+      edit branch = branches[at % branches.size]
+      branch.found.push(branch.master)
+      branch.has_more = has_more
+    }
+
+    text = capacity_table(plan, branches)
+    expect text.count("promised") == if total > 5000 { 1 } else { 0 }
+    expect total <= 5000 or text.ends_with("can be issued, count without --find.\n")
+  }
+}
+
 fn number_in(cell: Str) -> Int {
   cell.trim_suffix("+").to_int() else panic("not a number: {cell}")
 }

@@ -18,6 +18,11 @@ PLAN
 "$PROGRAM" reserve plan --tenants 6 --keys 8 > out
 "$PROGRAM" count plan > table
 grep -Eq '^Total +0 +48 .* 5,000\+$' table
+
+# These figures are promised, and those of a search for just one key more aren't.
+if grep -q promised table; then exit 1; fi
+"$PROGRAM" count plan --find 5001 | tail -n 1 | grep -q "^These figures aren't promised"
+
 tr -d ',+' < table | awk '$2 ~ /\*/ { rows = $1 " " ($4 + $6) "\n" rows } END { printf "%s", rows }' > allowances
 
 while read -r master _; do
