@@ -1,10 +1,6 @@
 # Notes
 
 ## Open questions about the spec
-- **Should the larger figures from `count --find` be promised too?** They aren't, though they're
-  printed the same way. On the example plan, `--find 10000` shows 7,840 for Building and 492 for
-  Floor-1. Issuing those 7,840 succeeds, but leaves Floor-1 with 11 and the other floors with none.
-  `issue` could take a `--find` as well, or `count` could print a caution.
 - **Should a floor look again among its small branches before it gives out a larger one?** It only
   looks again after its last layout, to keep the order that it has always had. So one command may
   fill a floor sooner than several do. On the example plan with `min-difference 2` and 8 keys each,

@@ -91,6 +91,11 @@ pub fn capacity_table(plan: Plan, branches: [Branch]) -> Text {
     text.add("A + means that there are more. To look further, raise --find.\n")
   }
 
+  if branches.sum(branch => branch.found.size) > capacity.default_max_found {
+    text.add("These figures aren't promised. ")
+    text.add("For what each branch can be issued, count without --find.\n")
+  }
+
   text
 }
 
