@@ -24,9 +24,7 @@
 ## Other rules
 - The difference between two keys is a number of cuts that each differ by enough depths. A sum of
   the depth differences can't be asked for.
-- A lock is an ordinary pin tumbler. Worn keys, sidebars and doors that two tenants share aren't
-  modeled.
-- The depths in one pin stack needn't be any distance apart, so a lock may have to accept 1 and 2.
+- A lock is an ordinary pin tumbler. Sidebars and doors that two tenants share aren't modeled.
 - A retired key may still be in someone's pocket, so a new key keeps the minimum difference from it.
 - A plan whose existing keys break the rules is refused, with the line at fault. If it's only that a
   retired key opens a door that's in use, there's a warning instead.
