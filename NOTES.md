@@ -1,10 +1,10 @@
 # Notes
 
 ## Open questions about the spec
-- **Should a floor look again among its small branches before it gives out a larger one?** It only
-  looks again after its last layout, to keep the order that it has always had. So one command may
-  fill a floor sooner than several do. On the example plan with `min-difference 2` and 8 keys each,
-  one command fits 120 tenants, and 143 fit one at a time.
+- **Should a master's new key be harder to make from the lost one?** `rekey` changes the fewest cuts,
+  as asked, so the two often differ in just one. Whoever has the lost key could try each depth in
+  each position, or file it down if the new cut is deeper. A larger `min-difference` is the only
+  guard against that today.
 
 ## Rules that must always hold
 1. No key opens a door outside its own group.
@@ -13,13 +13,20 @@
 4. Any two keys differ by at least the minimum.
 5. A key has its masters' cuts in the positions that they share.
 6. A count of candidates is exact, and is never passed off as the number of keys that fit together.
-7. What's reserved for a tenant stays theirs, and no key is handed out without being recorded.
+7. What's reserved for a tenant stays theirs, though a rekey may give it other cuts. No key is handed
+   out without being recorded.
 8. Keys that `count` says fit together can all be issued, in any order. README.md gives the terms.
 9. `reserve` does all that was asked or nothing.
 10. A floor gives out its own layouts before it follows its masters', so following them never costs
     it a tenant.
 11. While every floor has room, tenants who need the same number of keys are spread alike, whether
     they're reserved in one command or one at a time.
+12. Once the locks in a rekey's list are repinned, no key that it retired opens any lock in the plan,
+    and no retired key opens a listed lock.
+13. A rekey's list is complete. Every other issued key and lock stays as it was, and every master
+    still opens its doors.
+14. A rekey is recorded whole before it's printed, or changes nothing. Every tenant keeps as many
+    keys, apart from a reserved door that's used up to replace a lost one.
 
 ## Other rules
 - The difference between two keys is a number of cuts that each differ by enough depths. A sum of
@@ -35,15 +42,22 @@
   door below it.
 - A sub-master shares all the positions that its own master does, whether or not its line says so.
 - A candidate is counted only for the lowest branch that it fits, and a new key is never put inside
-  another master's branch. A door that's already in the file may lie there.
-- A new tenant's branch holds no existing key, apart from the masters above it.
+  another master's branch. A door that's already in the file may lie there, and so may the door that
+  takes its cuts in a rekey. A master's new key may lie in the branch of a master below it.
+- A new tenant's branch holds no existing key, apart from the masters above it. It may hold a
+  retired key, and so may a branch that a rekey has shifted.
 - `reserve` gives a tenant a whole floor only if `--shares` asks for that.
 - The tenants of one `reserve` may get branches of different sizes and positions, even on one floor.
 - A floor only follows the masters that were in the plan when the `reserve` began.
 - `reserve` gives up on a layout on a floor after 200 branches in a row were too small. When it
   fails, it says that the tenants can't fit only if there are too few candidates.
-- A repeated option takes its last value, apart from `--under`.
-- Issuing under a reserved master issues that master too, and any reserved master above it.
+- A repeated option takes its last value, apart from `--under` and `--lost`.
+- Issuing under a reserved master issues that master too, and any reserved master above it. A rekey
+  doesn't.
+- In a rekey, the keys below a master include the reserved ones. So a reserved master below it rules
+  out step 2, and no retired key may open a reserved key's lock.
+- A rekey warns about the plan as it found it, even if it goes on to mend that lock.
+- When a rekey uses up a reserved door, that line's comment goes with it.
 - If a key is retired that's too close to a reserved key, or opens its lock, the plan is refused
   until the reserved line is deleted.
 - A retired key has to have the right number of cuts, but needn't meet the other cutting limits.
