@@ -189,26 +189,70 @@ fn explain(rules: Rules, key: Key, refusal: Refusal) -> Text {
 }
 
 // Returns `text` with the changes that were made to its plan. The manager's own lines and comments
-// stay as they are, except that a key loses the word `reserved` once it's issued.
+// stay as they are, except that a key's line follows its key. What's new goes at the end.
 pub fn updated(text: Str, before: Plan, after: Plan) -> Text {
-  issued = Set.of(after.keys.filter(key => not key.is_reserved).map(key => Text(key.name)))
-  lines = text.split('\n').map(line => {
-    is_now_issued = words_in(line) is ["reserved", _, name, ..] and issued.has(name)
-    if is_now_issued and line.cut_text("reserved") is (indent, some(rest)) {
-      "{indent}{rest.trim_start()}"
+  was = Map.of(before.keys, key => (Text(key.name), key))
+  now = Map.of(after.keys, key => (Text(key.name), key))
+  var output = "", lines = text.split('\n').list()
+  for at, line in lines {
+    if key_name_in(line) is some(name) {
+      output.add(updated_line(after.rules, line, was[name], now.get(name) else continue))
     } else {
-      copy line
+      output.add(line)
     }
-  })
 
-  var output = lines.join("\n")
+    if at < lines.size - 1 { output.add("\n") }
+  }
+
+  new_keys = after.keys.filter(key => not was.has(key.name)).map(key => key_line(after, key))
+  newly_retired = after.retired[before.retired.size..].map(cuts => retired_line(before, cuts))
   line_end = if text.contains("\r\n") { "\r\n" } else { "\n" }
-  for key in after.keys[before.keys.size..] {
+  for line in new_keys + newly_retired {
     if not output.ends_with("\n") { output.add(line_end) }
-    output.add(key_line(after, key) + line_end)
+    output.add(line + line_end)
   }
 
   output
+}
+
+fn key_name_in(line: Str) -> Text? {
+  match words_in(line) {
+    ["reserved", _, name, ..] => name
+    [kind, name, ..] if Kind.from_name(kind) is not none => name
+    else => none
+  }
+}
+
+// A key may have been given new cuts, and it loses the word `reserved` once it's issued.
+fn updated_line(rules: Rules, line: Str, was: Key, now: Key) -> Text {
+  var edited = copy line
+  if now.cuts != was.cuts {
+    edited = with_word(line, if was.is_reserved { 3 } else { 2 }, rules.show(now.cuts))
+  }
+
+  if was.is_reserved
+      and not now.is_reserved
+      and edited.cut_text("reserved") is (indent, some(rest)) {
+    return "{indent}{rest.trim_start()}"
+  }
+
+  edited
+}
+
+// Replaces one word of a line, counted from 0, and keeps the spacing around it.
+fn with_word(line: Str, index: Size, new_word: Str) -> Text {
+  var start = 0, end = 0
+  for word in words_in(line)[..=index] {
+    start = end + (line[end..].find_bytes(word) else panic("the words are in the line, in order"))
+    end = start + word.size
+  }
+
+  "{line[..start]}{new_word}{line[end..]}"
+}
+
+fn retired_line(before: Plan, cuts: Cuts) -> Text {
+  key = before.keys.first_where(key => key.cuts == cuts) else panic("only a key can be retired")
+  "retired {before.rules.show(cuts)}  # was {key.name}"
 }
 
 fn key_line(plan: Plan, key: Key) -> Text {

@@ -130,3 +130,37 @@ test "an update keeps the manager's text, and its line ends" {
   expect updated(text, before, before) == text
   expect updated(text, before, after) == expected.replace("\n", ends)
 }
+
+const shop_rules = "cuts 2\ndepths 1-5\nmax-step 4\nmin-difference 1\n"
+
+// The names here are also words of other lines, or the cuts on their own line.
+test "an update rewrites only a key's cuts, and says whose each retired key was" {
+  ends = each("\n", "\r\n")
+  text = """
+    {shop_rules}master 2 1-1 shares 1
+      door\t12  12\tunder 2# 12 is the front
+    reserved door 55 13 under 2  # Büro
+    retired 55 54
+
+    """
+  expected = """
+    {shop_rules}master 2 1-1 shares 1
+      door\t12  14\tunder 2# 12 is the front
+    reserved door 55 15 under 2  # Büro
+    retired 55 54
+    retired 12  # was 12
+
+    """
+  expect updated(text.replace("\n", ends), parse(text), parse(expected))
+    == expected.replace("\n", ends)
+}
+
+test "an update drops the line of a key that's gone, even if it's the last and has no end" {
+  ends = each("\n", "\r\n")
+  rest = each("", "\n", "\n# the end\n")
+  shop = "{shop_rules}master Shop 11 shares 1\n"
+  text = "{shop}door A 12 under Shop\nreserved door B 13 under Shop # spare{rest}"
+  expected = "{shop}door A 13 under Shop\n{rest.trim_start()}retired 12  # was A\n"
+  expect updated(text.replace("\n", ends), parse(text), parse(expected))
+    == expected.replace("\n", ends)
+}
