@@ -110,7 +110,12 @@ pub fn issue(
 
 // Finds `count` keys, or as many as it can. Those that a count shows for this master come first,
 // since any others may take room that it showed for another branch.
-fn new_doors(plan: Plan, master: Key, count: Size, max_found: Size) -> List<Cuts> {
+pub fn new_doors(
+  plan: Plan,
+  master: Key,
+  count: Size,
+  max_found: Size = capacity.default_max_found,
+) -> List<Cuts> {
   claim result.size <= count
 
   if count == 0 { return [] }

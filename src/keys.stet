@@ -33,6 +33,9 @@ pub spec fn Key.as_issued(self) -> Key { Key { ..self, is_reserved: false } }
 // The keys of a plan all differ, so their cuts identify them.
 pub fn Key.is_above(self, other: Key) -> Bool { other.masters.has(@cuts) }
 
+// Whether the other key is this one, or is below it.
+pub fn Key.heads(self, other: Key) -> Bool { other.cuts == @cuts or @is_above(other) }
+
 // The keys that this key's lock is pinned for. They're also the masters of a key directly below it.
 pub fn Key.chain(self) -> List<Cuts> { @masters + [@cuts] }
 

@@ -7,14 +7,29 @@ import ./issuing { TooFewKeys }
 import ./keys { Key, Name }
 import ./plan { Plan }
 import ./plan_file { Mistake }
+import ./rekeying { NoReplacement }
+import ./replacing { Proposal }
 import ./reports
 import ./reserving { TenantCount, TooFewBranches }
 
-// A search can't add a key on the easier terms that one from the file gets.
-claim never uses Plan.add except [plan_file.parse, Plan.add_found]
+// A search can't add a key on the easier terms that one from the file gets. A rekey adds the
+// plan's own keys again, and checks the ones that it changes.
+claim never uses Plan.add except [
+  plan_file.parse,
+  Plan.add_found,
+  Plan.without,
+  Proposal.applied_to,
+]
 
-// Whichever command saves the plan, it has only issued reserved keys or added new ones.
-claim before plan_file.updated(_, before, after) { after.follows(before) }
+// Whichever command saves the plan, it has only issued reserved keys or added new ones, or else
+// made one checked rekey.
+claim before plan_file.updated(_, before, after) {
+  after.follows(before)
+    or any Proposal.applied_to(_, original) returned rekeyed {
+      original == before and rekeyed == after
+    }
+}
+
 claim never uses files except [files.read, change_plan]
 
 // Counts the keys that are left in a master key plan, reserves room for tenants and issues keys.
@@ -24,6 +39,7 @@ type Command =
   | count(plan: cli.File, Count)      // show the room that's left in each branch
   | reserve(plan: cli.File, Reserve)  // set aside a branch for each future tenant
   | issue(plan: cli.File, Issue)      // record new door keys, and print them for the locksmith
+  | rekey(plan: cli.File, Rekey)      // retire a lost key, and print what replaces it
   | list(plan: cli.File)              // print every issued key, for the locksmith
 
 data Count {
@@ -45,10 +61,16 @@ data Issue {
   dry_run: Bool,  // leave the plan as it is
 }
 
+data Rekey {
+  lost: Text,     // the key that was lost
+  dry_run: Bool,  // leave the plan as it is
+}
+
 Keyroom is cli.Cli { command as "COMMAND" }
 Count is cli.Cli
 Reserve is cli.Cli { under as "--under MASTER", shares as "--shares POSITIONS" }
 Issue is cli.Cli { under as "--under MASTER" }
+Rekey is cli.Cli { lost as "--lost NAME" }
 
 // A command line that doesn't suit the plan.
 data BadRequest { message: Text }
@@ -127,12 +149,16 @@ fn change_plan<E>(
   output
 }
 
+fn find_key(plan: Plan, name: Str) -> Key {
+  plan.find(name) else fail BadRequest { message: "the plan has no key named {name}" }
+}
+
 fn find_master(plan: Plan, name: Str) -> Key {
   claim if succeeds {
     plan.keys.has(result) and result.name == name and result.kind != :door
   }
 
-  key = plan.find(name) else fail BadRequest { message: "the plan has no key named {name}" }
+  key = find_key(plan, name)
   if not key.is_master() {
     fail BadRequest { message: "{name} is a door, and not a master" }
   }
@@ -200,10 +226,21 @@ fn issue(edit plan: Plan, options: Issue) -> Text {
   reports.locksmith_list(plan, issued)
 }
 
+fn rekey(edit plan: Plan, options: Rekey) -> Text {
+  lost = find_key(plan, options.lost)
+  if lost.is_reserved {
+    fail BadRequest { message: "{lost.name} is only reserved, so it has no key to lose" }
+  }
+
+  list = rekeying.rekey(edit plan, lost)
+  reports.rekey_list(plan, list)
+}
+
 spec fn Command.must_save(self) -> Bool {
   match self {
     :reserve(_, options) => not options.dry_run
     :issue(_, options) => not options.dry_run
+    :rekey(_, options) => not options.dry_run
     :count(_, _) | :list(_) => false
   }
 }
@@ -232,6 +269,8 @@ fn run(command: Command) -> Text {
       change_plan(file, options.dry_run, (edit plan) => reserve(edit plan, options))
     :issue(file, options) =>
       change_plan(file, options.dry_run, (edit plan) => issue(edit plan, options))
+    :rekey(file, options) =>
+      change_plan(file, options.dry_run, (edit plan) => rekey(edit plan, options))
     :list(file) => {
       plan = load(file)
       reports.locksmith_list(plan, plan.keys.filter(key => not key.is_reserved))
@@ -265,6 +304,10 @@ fn main() -> u8 {
     return report_error(bad_input, "issue takes --under only once, so run it for each master")
   }
 
+  if keyroom.command is :rekey(_, _) and times_given("--lost") > 1 {
+    return report_error(bad_input, "rekey takes --lost only once, so run it for each key")
+  }
+
   output = run(keyroom.command) catch failure {
     return match failure {
       io.Error(e) => report_error(bad_input, "{e}")
@@ -283,6 +326,8 @@ fn main() -> u8 {
           "found room for {e.found} of the {e.wanted} tenants, so nothing was reserved. {outlook}",
         )
       }
+      NoReplacement(e) =>
+        report_error(no_room, "found no safe replacement for {e.name}, so nothing was changed")
       Mistake(e) => {
         place = if e.line_number is some(number) {
           "line {number} of the plan"

@@ -461,6 +461,68 @@ test "reserve refuses options that don't suit the plan" with scenarios {
   })
 }
 
+const repin = "\nCut each key that replaces another, and repin every lock in this list.\n"
+
+test "a lost door gets the key that would be issued next, and its old one is retired"
+    with scenarios {
+  expected = """
+    Key     Kind  Cuts    Replaces  Master  Lock accepts
+    Acme.1  door  574810  574863    Acme    3/5 5/7 2/4 6/8 1/4 0/1
+
+    """
+  with_plan(example_office, () => {
+    command = "rekey plan --lost Acme.1"
+    expect run_command("{command} --dry-run").stdout.starts_with(expected + repin)
+    expect read_file("plan") == example_office
+
+    expect run_command(command) == CommandResult { stdout: expected + repin }
+    expect read_file("plan")
+      == example_office.replace("574863", "574810") + "retired 574863  # was Acme.1\n"
+  })
+}
+
+const full_shop = """
+  cuts 2
+  depths 1-3
+  max-step 2
+  min-difference 1
+  master Shop 11 shares 1
+  door Front 12 under Shop
+  reserved door Back 13 under Shop
+
+  """
+
+test "a lost door in a full branch uses up a reserved one, until there are none" with scenarios {
+  expected = """
+    Key    Kind  Cuts  Replaces  Master  Lock accepts
+    Front  door  13    12        Shop    1 1/3
+
+    """
+  after = full_shop.cut_text("door").0 + "door Front 13 under Shop\nretired 12  # was Front\n"
+  with_plan(full_shop, () => {
+    expect run_command("rekey plan --lost Front") == CommandResult { stdout: expected + repin }
+    expect read_file("plan") == after
+
+    expect run_command("rekey plan --lost Front") == CommandResult {
+      exit_code: 1,
+      stderr: "keyroom: found no safe replacement for Front, so nothing was changed\n",
+    }
+
+    expect read_file("plan") == after
+  })
+}
+
+test "a rekey is for one issued key" with scenarios {
+  with_plan(full_shop, () => {
+    expect run_command("rekey plan --lost Side") == refused("the plan has no key named Side")
+    expect run_command("rekey plan --lost Back")
+      == refused("Back is only reserved, so it has no key to lose")
+    expect run_command("rekey {each("--lost Shop plan", "plan --lost=Front")} --lost Front")
+      == refused("rekey takes --lost only once, so run it for each key")
+    expect read_file("plan") == full_shop
+  })
+}
+
 type Few = Int where 0 <= it <= 4
 
 // Each u8 chooses one of the plan's masters, or one of its doors.
@@ -566,6 +628,7 @@ table Sample | arguments: Str {
   list       | "list plan"
   issue      | "issue plan --under Acme --keys 2"
   reserve    | "reserve plan --tenants 2 --keys 2"
+  rekey_door | "rekey plan --lost Acme.1"
 }
 
 test "two commands at once act as if one ran after the other" (first: Sample, second: Sample)
@@ -581,6 +644,15 @@ test "whatever fails, a key is only printed once it's recorded" with scenarios {
   with_plan(small_office, () => {
     outcome = simulate(() => run_command("issue plan --under Acme --keys 1"))
     is_recorded = read_file("plan") == "{small_office}door Acme.2 2521 under Acme\n"
+    expect is_recorded or (outcome.stdout.is_empty() and outcome.exit_code != 0)
+  })
+}
+
+test "whatever fails, a rekey is only printed once it's recorded" with scenarios {
+  with_plan(small_office, () => {
+    outcome = simulate(() => run_command("rekey plan --lost Acme.1"))
+    is_recorded =
+      read_file("plan") == small_office.replace("2525", "2521") + "retired 2525  # was Acme.1\n"
     expect is_recorded or (outcome.stdout.is_empty() and outcome.exit_code != 0)
   })
 }

@@ -146,6 +146,22 @@ pub fn Plan.add(edit self, key: Key) {
   @keys.push(key)
 }
 
+// Makes a plan of keys that are known to fit together, each after its master.
+pub fn Plan.of(rules: Rules, take retired: List<Cuts>, keys: [Key]) -> Plan {
+  var plan = Plan(rules, retired)
+  for key in keys {
+    plan.add(key) catch _ { panic("{key.name} would break the plan's rules") }
+  }
+
+  plan
+}
+
+// The plan as it would be if this key and those below it were gone, and the issued ones retired.
+pub fn Plan.without(self, lost: Key) -> Plan {
+  issued = @keys.filter(key => lost.heads(key) and not key.is_reserved)
+  Plan.of(@rules, @retired + issued.map(key => key.cuts), @keys.filter(key => not lost.heads(key)))
+}
+
 // What a new key owes the keys before it, though one that's read from the file doesn't. A door
 // stays out of other masters' branches, and a master's branch takes in nobody else's key.
 spec fn keeps_out_of(key: Key, known: Key) -> Bool {
@@ -161,8 +177,8 @@ fn intrudes_on(key: Key, known: Key) -> Bool {
   (key.is_master() or known.is_master()) and not known.is_above(key) and known.overlaps(key)
 }
 
-// All that a command may do to a plan. It may issue reserved keys, and add keys that keep clear of
-// the retired ones and out of other branches.
+// All that a command other than rekey may do to a plan. It may issue reserved keys, and add keys
+// that keep clear of the retired ones and out of other branches.
 pub spec fn Plan.follows(self, before: Plan) -> Bool {
   @rules == before.rules
     and @retired == before.retired

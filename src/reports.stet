@@ -5,6 +5,7 @@ import ./cutting { Cuts, Rules, spells }
 import ./keys { Key }
 import ./pinning
 import ./plan { Plan }
+import ./replacing { Replacement }
 
 fn master_name(plan: Plan, key: Key) -> Text { plan.master_of(key)?.name else "-" }
 
@@ -28,16 +29,34 @@ pub fn locksmith_list(plan: Plan, keys: [Key]) -> Text {
     invariant rows.size == 1 + done
     invariant every at in 0..done { describes(rows[1 + at], keys[at]) }
 
-    rows.push([
-      key.name,
-      key.kind.name,
-      plan.rules.show(key.cuts),
-      master_name(plan, key),
-      pinning.describe(key),
-    ])
+    rows.push(list_row(plan, key))
   }
 
   unicode.format_table(rows, [])
+}
+
+fn list_row(plan: Plan, key: Key) -> List<Text> {
+  claim describes(result, key)
+
+  [
+    key.name,
+    key.kind.name,
+    plan.rules.show(key.cuts),
+    master_name(plan, key),
+    pinning.describe(key),
+  ]
+}
+
+pub fn rekey_list(plan: Plan, list: [Replacement]) -> Text {
+  var rows: List<List<Text>> = [["Key", "Kind", "Cuts", "Replaces", "Master", "Lock accepts"]]
+  for item in list {
+    var row = list_row(plan, item.now)
+    row.insert(3, if item.was.cuts == item.now.cuts { "-" } else { plan.rules.show(item.was.cuts) })
+    rows.push(row)
+  }
+
+  unicode.format_table(rows, [])
+    + "\nCut each key that replaces another, and repin every lock in this list.\n"
 }
 
 // The cuts that a master shares with its branch, such as `57****`.

@@ -1,0 +1,57 @@
+// A slow and obvious rekey, written from the words of its ticket. Where those say what `issue` or
+// `reserve` would find, it edits the plan's text and asks them.
+import ./issuing
+import ./model { Model, ModelKey }
+import ./plan_file
+
+// Which of the ticket's ways gave the new keys.
+pub type Way = new_door | reserved_door
+
+pub data Outcome { way: Way, model: Model }
+
+pub fn branch_of(model: Model, lost: ModelKey) -> List<ModelKey> {
+  model.keys.filter(key => model.line_of(key).has(lost))
+}
+
+// The plan with these keys in place of those of the same names.
+fn with_keys(model: Model, new_keys: [ModelKey]) -> Model {
+  var changed = copy model
+  for edit key in changed.keys {
+    new_key = new_keys.first_where(other => other.name == key.name) else continue
+    if not key.is_reserved and key.cuts != new_key.cuts { changed.retired.push(key.cuts) }
+    key = new_key
+  }
+
+  changed
+}
+
+fn text_without(model: Model, gone: [ModelKey]) -> Text {
+  Model {
+    ..model,
+    keys: model.keys.filter(key => not gone.has(key)),
+    retired: model.retired + gone.filter(key => not key.is_reserved).map(key => key.cuts),
+  }.text()
+}
+
+fn rekey_door(model: Model, lost: ModelKey) -> Outcome? {
+  spares = model.keys.filter(key => key.is_door() and key.is_reserved and key.parent == lost.parent)
+  var plan = plan_file.parse(text_without(model, [lost])) catch e { panic("{e.message}") }
+  master = copy plan.keys.first_where(key => lost.parent == key.name) else panic("no master")
+
+  // `issue` only looks for a new door once it has handed out the reserved ones.
+  issued = issuing.issue(edit plan, master, spares.size + 1) catch _ { [] }
+  if issued.last() is some(door) {
+    cuts = door.cuts.map(depth => Int(depth))
+    return Outcome { way: :new_door, model: with_keys(model, [ModelKey { ..lost, cuts }]) }
+  }
+
+  spare = try spares.first()
+  var changed = with_keys(model, [ModelKey { ..lost, cuts: spare.cuts }])
+  changed.keys.retain(key => key.name != spare.name)
+  Outcome { way: :reserved_door, model: changed }
+}
+
+// Returns none if nothing works.
+pub fn rekeyed(model: Model, lost: ModelKey) -> Outcome? {
+  if lost.is_door() { rekey_door(model, lost) } else { none }
+}
