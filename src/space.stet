@@ -1,7 +1,7 @@
-// The rows of cuts that remain once some zones are ruled out. They can be counted, or taken in
-// order.
+// The rows of cuts that remain once some zones are ruled out. They can be counted, taken in
+// order, or searched for the nearest to a given row.
 //
-// Both walk the tree of prefixes, and carry along the zones that a prefix may still end up in. Most
+// All walk the tree of prefixes, and carry along the zones that a prefix may still end up in. Most
 // prefixes soon leave every zone, and prefixes in the same state share one answer, so the work
 // depends on the zones and not on how many rows there are.
 import ./cutting { Cuts, Depth, greatest_depth }
@@ -167,5 +167,45 @@ fn Space.complete(self, state: State, bound: [Depth]?, edit row: Cuts, edit memo
   }
 
   if bound is none { memo.remember(state, 0) }
+  false
+}
+
+// Returns the remaining row that differs from `origin` in the fewest positions, and the first of
+// those. It looks everywhere, whatever `next` was told to want.
+pub fn Space.nearest(self, origin: [Depth]) -> Cuts? {
+  require origin.size == @allowed.size
+
+  start = try @start()
+  var row = Cuts(), memo = Memo {}
+  for changes in 0..=origin.size {
+    if @complete_near(start, origin, changes, edit row, edit memo) { return row }
+  }
+
+  none
+}
+
+// Extends `row` to the first whole one that has at most `changes` more cuts unlike `origin`'s. Here
+// the memo has the fewest changes that a state could still do with.
+fn Space.complete_near(
+  self,
+  state: State,
+  origin: [Depth],
+  changes: Size,
+  edit row: Cuts,
+  edit memo: Memo,
+) -> Bool {
+  if state.at == @allowed.size { return true }
+  if memo.counts.get(state) is some(fewest) and changes < fewest { return false }
+
+  var choices = @choices(state)
+  if changes == 0 { choices &= only(origin[state.at]) }
+  while take_shallowest(edit choices) is some(depth) {
+    row.push(depth)
+    left = if depth == origin[state.at] { changes } else { changes - 1 }
+    if @complete_near(@after(state, depth), origin, left, edit row, edit memo) { return true }
+    _ = row.pop()
+  }
+
+  memo.remember(state, changes + 1)
   false
 }

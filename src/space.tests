@@ -26,6 +26,21 @@ test "agrees with trying every row" (banned: [Few; 4], tightness: Small, zones: 
   expect space.next() is none
 }
 
+test "the nearest row is the one that trying every row finds" (
+  banned: [Few; 4],
+  tightness: Small,
+  zones: List<Zone>,
+  origin: [Small; 4],
+) {
+  allowed = banned.map(depths => Few(15 - depths))
+  var space = Space(allowed.map(depths => u64(depths)), 3 - tightness)
+  for zone in zones { space.exclude(zone.radius, at => u64(zone.depths[at])) }
+
+  rows = remaining_rows(allowed, 3 - tightness, zones)
+  expect space.nearest(origin.map(depth => Depth(depth)))
+    == rows.min_by(row => ([0, 1, 2, 3].count(at => row[at] != origin[at]), row))
+}
+
 test "a zone can be ruled out between two rows" {
   var space = Space([between(1, 3), between(1, 2)], 9)
   expect space.next() == [1, 1]
@@ -56,6 +71,7 @@ test "a dead end in the last position isn't tried for every prefix" {
   }
 
   expect space.count() == 0 and space.next() is none
+  expect space.nearest(Cuts.filled(18, 5)) is none
 }
 
 expect within(2, 1) == between(0, 3) and within(99, 63) == any_depth
