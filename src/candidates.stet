@@ -14,7 +14,7 @@ pub type Candidates {
   passes: Deque<List<Depths>> = Deque(),  // where to look next, once `space` has no more
 }
 
-fn accepted_by(key: Key, at: Size) -> Depths {
+pub fn accepted_by(key: Key, at: Size) -> Depths {
   var depths = only(key.cuts[at])
   for master in key.masters { depths |= only(master[at]) }
   depths

@@ -481,6 +481,26 @@ test "a lost door gets the key that would be issued next, and its old one is ret
   })
 }
 
+test "a lost master is the only key to change, if that shuts the old one out" with scenarios {
+  expected = """
+    Key       Kind    Cuts    Replaces  Master    Lock accepts
+    Building  master  052641  352641    -         0 5 2 6 4 1
+    Floor-1   floor   572641  -         Building  0/5 5/7 2 6 4 1
+    Floor-2   floor   712641  -         Building  0/7 1/5 2 6 4 1
+    Floor-3   floor   132641  -         Building  0/1 3/5 2 6 4 1
+    Acme      tenant  574841  -         Floor-1   0/5 5/7 2/4 6/8 4 1
+    Acme.1    door    574810  -         Acme      0/5 5/7 2/4 6/8 1/4 0/1
+
+    """
+  with_plan(example_office, () => {
+    expect run_command("rekey plan --lost Acme.1").exit_code == 0
+    expect run_command("rekey plan --lost Building") == CommandResult { stdout: expected + repin }
+    expect read_file("plan")
+      == example_office.replace("574863", "574810").replace("352641", "052641")
+        + "retired 574863  # was Acme.1\nretired 352641  # was Building\n"
+  })
+}
+
 const full_shop = """
   cuts 2
   depths 1-3

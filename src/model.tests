@@ -45,12 +45,12 @@ pub fn opens(cuts: [Int], pinned_for: [ModelKey]) -> Bool {
   every at in 0..cuts.size { pinned_for.any(key => key.cuts[at] == cuts[at]) }
 }
 
-fn Model.differ(self, a: [Int], b: [Int]) -> Bool {
+pub fn Model.differ(self, a: [Int], b: [Int]) -> Bool {
   List.filled_by(a.size, at => (a[at] - b[at]).abs()).count(gap => gap >= @min_gap)
     >= @min_differing
 }
 
-fn in_branch(cuts: [Int], line: [ModelKey]) -> Bool {
+pub fn in_branch(cuts: [Int], line: [ModelKey]) -> Bool {
   line.all(master => master.shares.all(at => cuts[at - 1] == master.cuts[at - 1]))
 }
 

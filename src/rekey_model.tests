@@ -1,11 +1,11 @@
 // A slow and obvious rekey, written from the words of its ticket. Where those say what `issue` or
 // `reserve` would find, it edits the plan's text and asks them.
 import ./issuing
-import ./model { Model, ModelKey }
+import ./model { Model, ModelKey, in_branch, opens }
 import ./plan_file
 
 // Which of the ticket's ways gave the new keys.
-pub type Way = new_door | reserved_door
+pub type Way = new_door | reserved_door | master_alone
 
 pub data Outcome { way: Way, model: Model }
 
@@ -51,7 +51,44 @@ fn rekey_door(model: Model, lost: ModelKey) -> Outcome? {
   Outcome { way: :reserved_door, model: changed }
 }
 
+// Every row, from those that change the fewest of these cuts, and the lowest of those.
+fn rows_by_nearness(model: Model, cuts: [Int]) -> List<List<Int>> {
+  positions = List.filled_by(cuts.size, at => at)
+  model.every_row().sorted_by(row => (positions.count(at => row[at] != cuts[at]), row))
+}
+
+// Whether the plan works with these keys changed. The first of them is the lost master's.
+fn works(model: Model, changed: [ModelKey]) -> Bool {
+  after = with_keys(model, changed)
+  if not changed.all(key => after.retired.all(cuts => after.differ(key.cuts, cuts))) {
+    return false
+  }
+
+  branch = branch_of(after, changed[0])
+  if branch.any(key => after.retired.any(cuts => opens(cuts, after.line_of(key)))) { return false }
+
+  var read = Model { ..after, keys: after.keys.filter(key => not branch.has(key)) }
+  for key in branch {
+    if not read.tolerates(key) { return false }
+    read.keys.push(key)
+  }
+
+  true
+}
+
+fn rekey_master_alone(model: Model, lost: ModelKey) -> Outcome? {
+  for cuts in rows_by_nearness(model, lost.cuts) {
+    if cuts == lost.cuts or not in_branch(cuts, model.line_of(lost)) { continue }
+    changed = [ModelKey { ..lost, cuts }]
+    if works(model, changed) {
+      return Outcome { way: :master_alone, model: with_keys(model, changed) }
+    }
+  }
+
+  none
+}
+
 // Returns none if nothing works.
 pub fn rekeyed(model: Model, lost: ModelKey) -> Outcome? {
-  if lost.is_door() { rekey_door(model, lost) } else { none }
+  if lost.is_door() { rekey_door(model, lost) } else { rekey_master_alone(model, lost) }
 }

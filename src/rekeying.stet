@@ -2,6 +2,7 @@
 import ./issuing
 import ./keys { Key }
 import ./plan { Plan }
+import ./recutting
 import ./replacing { Proposal, Replacement }
 
 pub data NoReplacement { name: Text }
@@ -15,7 +16,7 @@ pub fn rekey(edit plan: Plan, lost: Key) -> List<Replacement> {
 }
 
 fn propose(plan: Plan, lost: Key) -> Proposal? {
-  if lost.is_master() { none } else { for_door(plan, lost) }
+  if lost.is_master() { for_master_alone(plan, lost) } else { for_door(plan, lost) }
 }
 
 fn for_door(plan: Plan, lost: Key) -> Proposal? {
@@ -29,4 +30,8 @@ fn for_door(plan: Plan, lost: Key) -> Proposal? {
   })
 
   Proposal { lost, new_cuts: Map.of_pairs([(lost.cuts, spare.cuts)]), spare }
+}
+
+fn for_master_alone(plan: Plan, lost: Key) -> Proposal? {
+  Proposal { lost, new_cuts: Map.of_pairs([(lost.cuts, try recutting.alone(plan, lost))]) }
 }
