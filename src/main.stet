@@ -63,6 +63,7 @@ data Issue {
 
 data Rekey {
   lost: Text,     // the key that was lost
+  all: Bool,      // replace the keys below it too, as when a tenant has left with them
   dry_run: Bool,  // leave the plan as it is
 }
 
@@ -232,7 +233,7 @@ fn rekey(edit plan: Plan, options: Rekey) -> Text {
     fail BadRequest { message: "{lost.name} is only reserved, so it has no key to lose" }
   }
 
-  list = rekeying.rekey(edit plan, lost)
+  list = rekeying.rekey(edit plan, lost, options.all)
   reports.rekey_list(plan, list)
 }
 

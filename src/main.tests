@@ -501,6 +501,53 @@ test "a lost master is the only key to change, if that shuts the old one out" wi
   })
 }
 
+// The example plan, with these doors after Acme.1.
+fn office_with(doors: Str) -> Text {
+  example_office.replace("under Acme\n", "under Acme\n{doors}")
+}
+
+const more_of_acme = """
+  reserved door Acme.2 574810 under Acme
+  door   Acme.3   574827 under Acme  # server room
+
+  """
+
+test "a tenant whose old key would still open its doors moves to a new branch" with scenarios {
+  expected = """
+    Key     Kind    Cuts    Replaces  Master   Lock accepts
+    Acme    tenant  570041  574841    Floor-1  3/5 5/7 0/2 0/6 4 1
+    Acme.1  door    570000  574863    Acme     3/5 5/7 0/2 0/6 0/4 0/1
+    Acme.3  door    570004  574827    Acme     3/5 5/7 0/2 0/6 0/4 1/4
+
+    """
+  moved = office_with(more_of_acme.replace("574810", "570002").replace("574827", "570004"))
+  with_plan(office_with(more_of_acme), () => {
+    expect run_command("rekey plan --lost Acme") == CommandResult { stdout: expected + repin }
+    expect read_file("plan") == moved.replace("574841", "570041").replace("574863", "570000") + """
+      retired 574841  # was Acme
+      retired 574863  # was Acme.1
+      retired 574827  # was Acme.3
+
+      """
+    expect run_issue("Acme", 1) == CommandResult {
+      stdout: "Key     Kind  Cuts    Master  Lock accepts\nAcme.2  door  570002  Acme    3/5 5/7 0/2 0/6 0/4 1/2\n",
+    }
+  })
+}
+
+test "--all replaces a tenant's doors, though a new master would have done" with scenarios {
+  expected = """
+    Key     Kind    Cuts    Replaces  Master   Lock accepts
+    Acme    tenant  570041  574899    Floor-1  3/5 5/7 0/2 0/6 4 1
+    Acme.1  door    570000  574863    Acme     3/5 5/7 0/2 0/6 0/4 0/1
+
+    """
+  with_plan(example_office.replace("574841", "574899"), () => {
+    expect run_command("rekey plan --lost Acme --dry-run").stdout.contains("574863  -  ")
+    expect run_command("rekey plan --lost Acme --all") == CommandResult { stdout: expected + repin }
+  })
+}
+
 const full_shop = """
   cuts 2
   depths 1-3
@@ -649,6 +696,7 @@ table Sample | arguments: Str {
   issue      | "issue plan --under Acme --keys 2"
   reserve    | "reserve plan --tenants 2 --keys 2"
   rekey_door | "rekey plan --lost Acme.1"
+  rekey_all  | "rekey plan --lost Acme --all"
 }
 
 test "two commands at once act as if one ran after the other" (first: Sample, second: Sample)

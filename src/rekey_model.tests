@@ -3,9 +3,10 @@
 import ./issuing
 import ./model { Model, ModelKey, in_branch, opens }
 import ./plan_file
+import ./reserving
 
 // Which of the ticket's ways gave the new keys.
-pub type Way = new_door | reserved_door | master_alone
+pub type Way = new_door | reserved_door | master_alone | new_branch
 
 pub data Outcome { way: Way, model: Model }
 
@@ -88,7 +89,32 @@ fn rekey_master_alone(model: Model, lost: ModelKey) -> Outcome? {
   none
 }
 
+fn rekey_new_branch(model: Model, lost: ModelKey) -> Outcome? {
+  parent = try lost.parent
+  branch = branch_of(model, lost)
+  if not model.masters_under(lost.name).is_empty() { return none }
+
+  var plan = plan_file.parse(text_without(model, branch)) catch e { panic("{e.message}") }
+  request = reserving.Request {
+    floors: plan.keys.filter(key => key.name == parent),
+    tenants: 1,
+    doors: branch.size - 1,
+    positions: lost.shares.map(position => Size(position - 1)),
+    name: "New",
+  }
+
+  _ = reserving.reserve(edit plan, request) catch _ { return none }
+  reserved = plan.keys.last_items(branch.size)
+  changed = List.filled_by(branch.size, at => {
+    ModelKey { ..branch[at], cuts: reserved[at].cuts.map(depth => Int(depth)) }
+  })
+
+  Outcome { way: :new_branch, model: with_keys(model, changed) }
+}
+
 // Returns none if nothing works.
-pub fn rekeyed(model: Model, lost: ModelKey) -> Outcome? {
-  if lost.is_door() { rekey_door(model, lost) } else { rekey_master_alone(model, lost) }
+pub fn rekeyed(model: Model, lost: ModelKey, is_all: Bool) -> Outcome? {
+  if lost.is_door() { return rekey_door(model, lost) }
+  if not is_all and rekey_master_alone(model, lost) is some(outcome) { return outcome }
+  rekey_new_branch(model, lost)
 }

@@ -4,19 +4,23 @@ import ./keys { Key }
 import ./plan { Plan }
 import ./recutting
 import ./replacing { Proposal, Replacement }
+import ./reserving
 
 pub data NoReplacement { name: Text }
 
 // Replaces an issued key of the plan, or changes nothing. Returns the list for the locksmith.
-pub fn rekey(edit plan: Plan, lost: Key) -> List<Replacement> {
-  proposal = propose(plan, lost) else fail NoReplacement { name: lost.name }
+// With `is_all_lost`, the keys below a master are replaced even if they needn't be.
+pub fn rekey(edit plan: Plan, lost: Key, is_all_lost: Bool) -> List<Replacement> {
+  proposal = propose(plan, lost, is_all_lost) else fail NoReplacement { name: lost.name }
   list = proposal.list(plan)
   plan = proposal.applied_to(plan)
   list
 }
 
-fn propose(plan: Plan, lost: Key) -> Proposal? {
-  if lost.is_master() { for_master_alone(plan, lost) } else { for_door(plan, lost) }
+fn propose(plan: Plan, lost: Key, is_all_lost: Bool) -> Proposal? {
+  if not lost.is_master() { return for_door(plan, lost) }
+  if not is_all_lost and for_master_alone(plan, lost) is some(proposal) { return proposal }
+  for_new_branch(plan, lost)
 }
 
 fn for_door(plan: Plan, lost: Key) -> Proposal? {
@@ -34,4 +38,15 @@ fn for_door(plan: Plan, lost: Key) -> Proposal? {
 
 fn for_master_alone(plan: Plan, lost: Key) -> Proposal? {
   Proposal { lost, new_cuts: Map.of_pairs([(lost.cuts, try recutting.alone(plan, lost))]) }
+}
+
+fn for_new_branch(plan: Plan, lost: Key) -> Proposal? {
+  parent = try plan.master_of(lost)
+  below = plan.keys.filter(key => lost.is_above(key))
+  if below.any(key => key.is_master()) { return none }
+
+  (cuts, doors) = try reserving.branch_like(plan.without(lost), parent, lost, below.size)
+  var new_cuts = Map.of_pairs([(lost.cuts, cuts)])
+  for at, door in below { new_cuts[door.cuts] = doors[at] }
+  Proposal { lost, new_cuts }
 }

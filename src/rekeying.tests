@@ -24,13 +24,13 @@ fn expect_no_harm(before: Model, after: Model, lost: ModelKey, listed: [Text]) {
 }
 
 // Rekeys each issued key of the plan in turn, from the same start.
-fn expect_same_as_model(model: Model) {
+fn expect_same_as_model(model: Model, is_all: Bool) {
   before = plan_file.parse(model.text())
   for at, lost in model.keys {
     if lost.is_reserved { continue }
     var plan = copy before
-    list = rekey(edit plan, before.keys[at]) catch _ { [] }
-    outcome = rekeyed(model, lost) else {
+    list = rekey(edit plan, before.keys[at], is_all) catch _ { [] }
+    outcome = rekeyed(model, lost, is_all) else {
       expect list.is_empty() and plan == before
       continue
     }
@@ -39,16 +39,17 @@ fn expect_same_as_model(model: Model) {
     listed = list.map(item => Text(item.now.name))
     expect listed == branch_of(model, lost).filter(key => not key.is_reserved).map(key => key.name)
     expect list.all(item => item.was == before.find(item.now.name) and plan.keys.has(item.now))
+    expect not is_all or list.all(item => plan.retired.has(item.was.cuts))
     expect_no_harm(model, outcome.model, lost, listed)
   }
 }
 
-test "a rekey gives the model's keys, and does no harm" (seed: Int) {
-  expect_same_as_model(random_model(seed))
+test "a rekey gives the model's keys, and does no harm" (seed: Int, is_all: Bool) {
+  expect_same_as_model(random_model(seed), is_all)
 }
 
 // Each master is given reserved doors until it has no more room.
-test "so does a rekey in a plan that's full" (seed: Int) {
+test "so does a rekey in a plan that's full" (seed: Int, is_all: Bool) {
   var model = random_model(seed)
   for master in model.keys.filter(key => not key.is_door()) {
     for cuts in model.candidates(master.name) {
@@ -57,5 +58,5 @@ test "so does a rekey in a plan that's full" (seed: Int) {
     }
   }
 
-  expect_same_as_model(model)
+  expect_same_as_model(model, is_all)
 }

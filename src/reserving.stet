@@ -69,6 +69,16 @@ pub fn reserve(edit plan: Plan, request: Request) -> List<Key> {
   fail TooFewBranches { found: tenants.size, wanted: request.tenants, is_impossible }
 }
 
+// The cuts of the master and the doors that `reserve` would give one tenant on this floor, if it
+// shared the same positions as `like`. With nobody placed, a second round would find no more.
+pub fn branch_like(plan: Plan, floor: Key, like: Key, doors: Size) -> (Cuts, List<Cuts>)? {
+  positions = positions_where(like, is_shared: true)
+  request = Request { floors: [floor], tenants: 1, doors, positions, name: like.name }
+  var search = try Floor(plan, request, floor)
+  (tenant, door_cuts) = try search.find_branch(plan, request)
+  (tenant.cuts, door_cuts)
+}
+
 // The positions that a tenant's master shares, besides those of its floor.
 type Layout = List<Size>
 
