@@ -548,6 +548,44 @@ test "--all replaces a tenant's doors, though a new master would have done" with
   })
 }
 
+test "a floor with tenants shifts, and each key below keeps its other cuts" with scenarios {
+  expected = """
+    Key      Kind    Cuts    Replaces  Master    Lock accepts
+    Floor-1  floor   072641  572641    Building  0/3 5/7 2 6 4 1
+    Acme     tenant  074841  574841    Floor-1   0/3 5/7 2/4 6/8 4 1
+    Acme.1   door    074863  574863    Acme      0/3 5/7 2/4 6/8 4/6 1/3
+    Acme.3   door    074827  574827    Acme      0/3 5/7 2/4 6/8 2/4 1/7
+
+    """
+  dry_run = "\nThis was a dry run. Nothing is recorded, so no key may be cut from it.\n"
+  before = office_with(more_of_acme)
+  with_plan(before, () => {
+    expect run_command("rekey plan --lost Floor-1 --dry-run")
+      == CommandResult { stdout: expected + repin + dry_run }
+    expect read_file("plan") == before
+
+    expect run_command("rekey plan --lost Floor-1") == CommandResult { stdout: expected + repin }
+    expect read_file("plan") == before.replace(" 57", " 07").replace("074885", "574885") + """
+      retired 572641  # was Floor-1
+      retired 574841  # was Acme
+      retired 574863  # was Acme.1
+      retired 574827  # was Acme.3
+
+      """
+  })
+}
+
+test "--all can't replace the keys below a top master that shares nothing" with scenarios {
+  with_plan(example_office, () => {
+    expect run_command("rekey plan --lost Building --all") == CommandResult {
+      exit_code: 1,
+      stderr: "keyroom: found no safe replacement for Building, so nothing was changed\n",
+    }
+
+    expect read_file("plan") == example_office
+  })
+}
+
 const full_shop = """
   cuts 2
   depths 1-3

@@ -18,6 +18,40 @@ pub fn alone(plan: Plan, master: Key) -> Cuts? {
   Search(plan, master, plan.retired + [master.cuts]).nearest(allowed)
 }
 
+// Changes at least one shared cut, which every key below the master then takes too.
+pub fn shifted(plan: Plan, master: Key) -> Cuts? {
+  below = plan.keys.filter(key => master.is_above(key))
+  issued = below.filter(key => not key.is_reserved).map(key => key.cuts)
+  retired = plan.retired + [master.cuts] + issued
+
+  var search = Search(plan, master, retired)
+  search.avoid_branch(master)
+  for cuts in retired { search.keep_apart(below, cuts) }
+  for key in plan.keys.filter(key => not master.heads(key)) {
+    search.keep_apart(below, key.cuts)
+    search.keep_from_opening(below, key)
+    if not key.is_above(master) { search.avoid_branch(key) }
+  }
+
+  parent = plan.master_of(master)
+  search.nearest(List.filled_by(master.cuts.size, at => {
+    if parent?.shares[at] == true { return only(master.cuts[at]) }
+    cuttable_at(plan.rules, master, below, at)
+  }))
+}
+
+// The depths that every key with the master's cut in this position could be cut to there.
+fn cuttable_at(rules: Rules, master: Key, below: [Key], at: Size) -> Depths {
+  var depths = between(rules.shallowest, rules.deepest)
+  for neighbor in [at - 1, at + 1] {
+    if master.shares[at] and master.shares.get(neighbor) == false {
+      for key in below { depths &= within(rules.max_step, key.cuts[neighbor]) }
+    }
+  }
+
+  depths
+}
+
 // The rows that miss `depths` in at most `radius` positions.
 data Zone { radius: Size, depths: List<Depths> }
 
@@ -119,5 +153,44 @@ fn Search.avoid_being_opened_by(edit self, cuts: [Depths], may_open: fn(Key) -> 
 
   for lacks in least_lacks {
     @exclude(0, at => if ((lacks >> at) & 1) == 1 { cuts[at] } else { any_depth })
+  }
+}
+
+// Rules out the rows that are in this zone by their shared cuts alone.
+fn Search.exclude_shared(edit self, radius: Size, depths_at: fn(Size) -> Depths) {
+  shares = copy @master.shares
+  @exclude(radius, at => if shares[at] { depths_at(at) } else { any_depth })
+}
+
+fn Search.avoid_branch(edit self, key: Key) {
+  @exclude_shared(0, at => if key.shares[at] { only(key.cuts[at]) } else { any_depth })
+}
+
+// The shared cuts have to make up whatever difference from `cuts` the keys below lack in their own.
+fn Search.keep_apart(edit self, below: [Key], cuts: [Depth]) {
+  gap = @rules.min_gap
+  var fewest: Size = @rules.min_differing
+  for key in below {
+    var differing = 0
+    for at, is_shared in @master.shares {
+      if not is_shared and (key.cuts[at] - cuts[at]).abs() >= gap { differing += 1 }
+    }
+
+    fewest = min(fewest, differing)
+  }
+
+  if fewest < @rules.min_differing {
+    @exclude_shared(@rules.min_differing - fewest - 1, at => within(gap - 1, cuts[at]))
+  }
+}
+
+// If an outside lock accepts the own cuts of a key below, it mustn't accept the shared ones.
+fn Search.keep_from_opening(edit self, below: [Key], owner: Key) {
+  pins = List.filled_by(owner.cuts.size, at => {
+    if @master.shares[at] { any_depth } else { accepted_by(owner, at) }
+  })
+
+  if below.any(key => every at, depth in key.cuts { (pins[at] & only(depth)) != 0 }) {
+    @exclude_shared(0, at => accepted_by(owner, at))
   }
 }

@@ -6,7 +6,7 @@ import ./plan_file
 import ./reserving
 
 // Which of the ticket's ways gave the new keys.
-pub type Way = new_door | reserved_door | master_alone | new_branch
+pub type Way = new_door | reserved_door | master_alone | new_branch | shifted_branch
 
 pub data Outcome { way: Way, model: Model }
 
@@ -112,9 +112,32 @@ fn rekey_new_branch(model: Model, lost: ModelKey) -> Outcome? {
   Outcome { way: :new_branch, model: with_keys(model, changed) }
 }
 
+fn rekey_shifted_branch(model: Model, lost: ModelKey) -> Outcome? {
+  line = model.line_of(lost)
+  branch = branch_of(model, lost)
+  outside = model.keys.filter(key => not branch.has(key) and not line.has(key))
+  shared_positions = line.flat_map(master => master.shares.map(position => position - 1))
+  for cuts in rows_by_nearness(model, lost.cuts) {
+    if in_branch(cuts, line) { continue }
+    if outside.any(key => shared_positions.all(at => key.cuts[at] == cuts[at])) { continue }
+
+    var changed = copy branch
+    changed[0].cuts = cuts
+    for edit key in changed {
+      for at in shared_positions { key.cuts[at] = cuts[at] }
+    }
+
+    if works(model, changed) {
+      return Outcome { way: :shifted_branch, model: with_keys(model, changed) }
+    }
+  }
+
+  none
+}
+
 // Returns none if nothing works.
 pub fn rekeyed(model: Model, lost: ModelKey, is_all: Bool) -> Outcome? {
   if lost.is_door() { return rekey_door(model, lost) }
   if not is_all and rekey_master_alone(model, lost) is some(outcome) { return outcome }
-  rekey_new_branch(model, lost)
+  rekey_new_branch(model, lost) else rekey_shifted_branch(model, lost)
 }

@@ -1,4 +1,5 @@
 // Retires a lost key, and finds the keys that replace it.
+import ./cutting { Cuts }
 import ./issuing
 import ./keys { Key }
 import ./plan { Plan }
@@ -20,7 +21,7 @@ pub fn rekey(edit plan: Plan, lost: Key, is_all_lost: Bool) -> List<Replacement>
 fn propose(plan: Plan, lost: Key, is_all_lost: Bool) -> Proposal? {
   if not lost.is_master() { return for_door(plan, lost) }
   if not is_all_lost and for_master_alone(plan, lost) is some(proposal) { return proposal }
-  for_new_branch(plan, lost)
+  for_new_branch(plan, lost) else for_shifted_branch(plan, lost)
 }
 
 fn for_door(plan: Plan, lost: Key) -> Proposal? {
@@ -48,5 +49,16 @@ fn for_new_branch(plan: Plan, lost: Key) -> Proposal? {
   (cuts, doors) = try reserving.branch_like(plan.without(lost), parent, lost, below.size)
   var new_cuts = Map.of_pairs([(lost.cuts, cuts)])
   for at, door in below { new_cuts[door.cuts] = doors[at] }
+  Proposal { lost, new_cuts }
+}
+
+fn for_shifted_branch(plan: Plan, lost: Key) -> Proposal? {
+  cuts = try recutting.shifted(plan, lost)
+  var new_cuts = Map.of_pairs([(lost.cuts, cuts)])
+  for key in plan.keys.filter(key => lost.is_above(key)) {
+    new_cuts[key.cuts] =
+      Cuts.filled_by(cuts.size, at => if lost.shares[at] { cuts[at] } else { key.cuts[at] })
+  }
+
   Proposal { lost, new_cuts }
 }

@@ -1,7 +1,7 @@
 import ./model { Model, ModelKey, opens }
 import ./plan_file
-import ./random_plans { random_model }
-import ./rekey_model { branch_of, rekeyed }
+import ./random_plans { random_let_floors, random_model }
+import ./rekey_model { Way, branch_of, rekeyed }
 
 // The harm that a rekey must never do, however its keys were chosen.
 fn expect_no_harm(before: Model, after: Model, lost: ModelKey, listed: [Text]) {
@@ -23,40 +23,63 @@ fn expect_no_harm(before: Model, after: Model, lost: ModelKey, listed: [Text]) {
   expect gone.size <= 1 and gone.all(key => key.is_reserved and key.parent == lost.parent)
 }
 
-// Rekeys each issued key of the plan in turn, from the same start.
-fn expect_same_as_model(model: Model, is_all: Bool) {
+fn expect_same_as_model(model: Model, lost: ModelKey, is_all: Bool) {
+  if lost.is_reserved { return }
   before = plan_file.parse(model.text())
-  for at, lost in model.keys {
-    if lost.is_reserved { continue }
-    var plan = copy before
-    list = rekey(edit plan, before.keys[at], is_all) catch _ { [] }
-    outcome = rekeyed(model, lost, is_all) else {
-      expect list.is_empty() and plan == before
-      continue
-    }
-
-    expect plan == plan_file.parse(outcome.model.text())
-    listed = list.map(item => Text(item.now.name))
-    expect listed == branch_of(model, lost).filter(key => not key.is_reserved).map(key => key.name)
-    expect list.all(item => item.was == before.find(item.now.name) and plan.keys.has(item.now))
-    expect not is_all or list.all(item => plan.retired.has(item.was.cuts))
-    expect_no_harm(model, outcome.model, lost, listed)
+  lost_key = before.find(lost.name) else panic("{lost.name} wasn't read")
+  var plan = copy before
+  list = rekey(edit plan, lost_key, is_all) catch _ { [] }
+  outcome = rekeyed(model, lost, is_all) else {
+    expect list.is_empty() and plan == before
+    return
   }
+
+  expect plan == plan_file.parse(outcome.model.text())
+  listed = list.map(item => Text(item.now.name))
+  expect listed == branch_of(model, lost).filter(key => not key.is_reserved).map(key => key.name)
+  expect list.all(item => item.was == before.find(item.now.name) and plan.keys.has(item.now))
+  expect not is_all or list.all(item => plan.retired.has(item.was.cuts))
+  expect_no_harm(model, outcome.model, lost, listed)
 }
 
 test "a rekey gives the model's keys, and does no harm" (seed: Int, is_all: Bool) {
-  expect_same_as_model(random_model(seed), is_all)
+  model = random_model(seed)
+  for lost in model.keys { expect_same_as_model(model, lost, is_all) }
 }
 
-// Each master is given reserved doors until it has no more room.
-test "so does a rekey in a plan that's full" (seed: Int, is_all: Bool) {
-  var model = random_model(seed)
+// Gives each master doors until it has no more room. One in every `period` is reserved.
+fn filled(take model: Model, period: Int) -> Model {
   for master in model.keys.filter(key => not key.is_door()) {
     for cuts in model.candidates(master.name) {
-      door = ModelKey { name: "R{model.keys.size}", cuts, parent: master.name, is_reserved: true }
+      is_reserved = model.keys.size % period == 0
+      door = ModelKey { name: "R{model.keys.size}", cuts, parent: master.name, is_reserved }
       if model.permits(door) { model.keys.push(door) }
     }
   }
 
-  expect_same_as_model(model, is_all)
+  model
+}
+
+test "so does a rekey in a plan that's full" (seed: Int, period: u8, is_all: Bool) {
+  start = random_model(seed)
+  model = filled(start, 1 + period % 3)
+  for lost in start.keys + model.keys.last_items(1) { expect_same_as_model(model, lost, is_all) }
+}
+
+test "so does a rekey in a building that has been let for years" (seed: Int, is_all: Bool) {
+  model = random_let_floors(seed)
+  expect_same_as_model(model, model.keys[seed.floor_mod(model.keys.size)], is_all)
+}
+
+test "the plans reach every way of rekeying, and refusals" {
+  var ways = List<Way?>()
+  for seed in 0..40 {
+    model = if seed % 2 == 0 { random_model(seed) } else { filled(random_model(seed), 3) }
+    for lost in model.keys.first_items(8).filter(key => not key.is_reserved) {
+      ways.push(rekeyed(model, lost, is_all: seed % 4 == 0)?.way)
+    }
+  }
+
+  expect ways.count(way => way is none) >= 5
+  for way in Way.all { expect ways.count(other => other == way) >= 5 }
 }
