@@ -33,6 +33,9 @@ data Threat { first_cell: Size, slack: Size }
 // All that a prefix means for the rest of its row.
 data State { at: Size, reach: Depths, threats: List<Threat> }
 
+// One cut of the row that `next` last returned.
+data Step { state: State, untried: Depths, depth: Depth = 0 }
+
 pub type Space {
   allowed: List<Depths>,  // for each position
   max_step: Size,
@@ -40,7 +43,9 @@ pub type Space {
   zones: List<Threat> = [],
   is_all_excluded: Bool = false,
   wanted: List<Depths>,  // what `next` looks among
-  last_taken: Cuts? = none,
+  // `next` goes on from here, since a walk from the start would have to visit every zone again.
+  path: List<Step> = [],
+  is_under_way: Bool = false,
 }
 
 pub fn Space.new(take allowed: List<Depths>, max_step: Size) -> Space {
@@ -59,7 +64,8 @@ pub fn Space.exclude(edit self, radius: Size, depths_at: fn(Size) -> Depths) {
   }
 
   if chances <= slack { @is_all_excluded = true }
-  @zones.push(Threat { first_cell: @cells.size, slack })
+  zone = Threat { first_cell: @cells.size, slack }
+  @zones.push(zone)
   for at, allowed in @allowed {
     // A position where every row misses has been taken out of `slack` already.
     inside = allowed & depths_at(at)
@@ -67,6 +73,8 @@ pub fn Space.exclude(edit self, radius: Size, depths_at: fn(Size) -> Depths) {
     @cells.push(Cell { escapes, chances })
     if escapes != 0 { chances -= 1 }
   }
+
+  @carry_along(zone)
 }
 
 fn Space.start(self) -> State? {
@@ -76,24 +84,23 @@ fn Space.start(self) -> State? {
 // The depths that can come next, and still leave a way out of each zone.
 fn Space.choices(self, state: State) -> Depths {
   var choices = @allowed[state.at] & state.reach
-  for threat in state.threats {
-    cell = @cells[threat.first_cell + state.at]
-    if cell.escapes != 0 and cell.chances == threat.slack + 1 { choices &= cell.escapes }
-  }
-
+  for threat in state.threats { choices &= @ways_out(threat, state.at) }
   choices
 }
 
-fn Space.after(self, state: State, depth: Depth) -> State {
-  var threats = List<Threat>()
-  for threat in state.threats {
-    if (@cells[threat.first_cell + state.at].escapes & only(depth)) == 0 {
-      threats.push(threat)
-    } else if threat.slack > 0 {
-      threats.push(Threat { ..threat, slack: threat.slack - 1 })
-    }
-  }
+fn Space.ways_out(self, threat: Threat, at: Size) -> Depths {
+  cell = @cells[threat.first_cell + at]
+  if cell.escapes != 0 and cell.chances == threat.slack + 1 { cell.escapes } else { any_depth }
+}
 
+// Returns none if this depth leaves the zone for good.
+fn Space.threat_after(self, threat: Threat, at: Size, depth: Depth) -> Threat? {
+  if (@cells[threat.first_cell + at].escapes & only(depth)) == 0 { return threat }
+  if threat.slack > 0 { Threat { ..threat, slack: threat.slack - 1 } } else { none }
+}
+
+fn Space.after(self, state: State, depth: Depth) -> State {
+  threats = state.threats.filter_map(threat => @threat_after(threat, state.at, depth))
   State { at: state.at + 1, reach: within(@max_step, depth), threats }
 }
 
@@ -140,34 +147,60 @@ pub fn Space.restart(edit self, take wanted: List<Depths>) {
   require wanted.size == @allowed.size
 
   @wanted = wanted
-  @last_taken = none
+  @path.clear()
+  @is_under_way = false
 }
 
 // Returns the first remaining row after the one that it last returned.
 pub fn Space.next(edit self) -> Cuts? {
-  var row = Cuts(), memo = Memo {}
-  if not @complete(try @start(), @last_taken, edit row, edit memo) { return none }
-  @last_taken = row
-  row
-}
+  if @is_all_excluded { return none }
 
-// Extends `row` to the first whole one. If there's a `bound`, `row` is a prefix of it, and the
-// answer has to come after it.
-fn Space.complete(self, state: State, bound: [Depth]?, edit row: Cuts, edit memo: Memo) -> Bool {
-  if state.at == @allowed.size { return bound is none }
-  if memo.counts.get(state) == 0 { return false }
-
-  var choices = @choices(state) & @wanted[state.at]
-  if bound is some(cuts) { choices &= between(cuts[state.at], greatest_depth) }
-  while take_shallowest(edit choices) is some(depth) {
-    row.push(depth)
-    next_bound = if bound is some(cuts) and cuts[state.at] == depth { bound } else { none }
-    if @complete(@after(state, depth), next_bound, edit row, edit memo) { return true }
-    _ = row.pop()
+  var memo = Memo {}
+  if @is_under_way {
+    while not @path.is_empty() and not @advance(edit memo) { _ = @path.pop() }
+  } else {
+    @is_under_way = true
+    _ = @complete(try @start(), edit memo)
   }
 
-  if bound is none { memo.remember(state, 0) }
+  if @path.is_empty() { none } else { @path.map(step => step.depth) }
+}
+
+// Extends the path, which has led to this state, to the first whole row.
+fn Space.complete(edit self, take state: State, edit memo: Memo) -> Bool {
+  if state.at == @allowed.size { return true }
+  if memo.counts.get(state) == 0 { return false }
+
+  @path.push(Step { untried: @choices(state) & @wanted[state.at], state })
+  if @advance(edit memo) { return true }
+
+  dead_end = @path.pop() else panic("the step is still on the path")
+  memo.remember(dead_end.state, 0)
   false
+}
+
+// Has the path's last step take its next depth that leads to a whole row.
+fn Space.advance(edit self, edit memo: Memo) -> Bool {
+  at = @path.size - 1
+  while take_shallowest(edit @path[at].untried) is some(depth) {
+    @path[at].depth = depth
+    if @complete(@after(@path[at].state, depth), edit memo) { return true }
+  }
+
+  false
+}
+
+// Tells the path of a new zone. If a step has no way out of it, the path ends there.
+fn Space.carry_along(edit self, zone: Threat) {
+  var threat = zone
+  for at in 0..@path.size {
+    ways_out = @ways_out(threat, at)
+    edit step = @path[at]
+    step.state.threats.push(threat)
+    step.untried &= ways_out
+    if (ways_out & only(step.depth)) == 0 { return @path.truncate(at + 1) }
+    threat = @threat_after(threat, at, @path[at].depth) else return
+  }
 }
 
 // Returns the remaining row that differs from `origin` in the fewest positions, and the first of

@@ -48,6 +48,23 @@ test "a zone can be ruled out between two rows" {
   expect space.next() == [3, 1]
 }
 
+test "the rows go on in order, whatever is ruled out between them" (
+  tightness: Small,
+  turns: List<(Small, Zone)>,
+) {
+  allowed = List.filled(4, Few(15))
+  var space = Space(allowed.map(depths => u64(depths)), 3 - tightness)
+  var zones = List<Zone>(), last = Cuts()
+  for (count, zone) in turns {
+    rows = remaining_rows(allowed, 3 - tightness, zones).filter(row => row > last)
+    for at in 0..count * count { expect space.next() == rows.get(at) }
+    last = rows.first_items(count * count).last() else last
+
+    space.exclude(zone.radius % 2, at => u64(zone.depths[at]))
+    zones.push(Zone { ..zone, radius: zone.radius % 2 })
+  }
+}
+
 test "a long key is counted without visiting each row" {
   var space = Space(List.filled(18, between(0, 9)), 9)
   space.exclude(1, _ => only(5))
