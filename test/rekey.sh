@@ -1,0 +1,69 @@
+#!/bin/sh
+# Rekeys plans with six cuts and about 5,000 keys, in each way, and checks the locksmith's lists with
+# awk. The time limit is far above the few seconds that each takes, and far below a slow search.
+set -eu
+
+rekey() {
+  expected_code=$1
+  shift
+  cp plan before
+  code=0
+  timeout 60 "$PROGRAM" rekey plan --lost "$@" > out || code=$?
+  [ "$code" = "$expected_code" ] || { echo "rekey $*: exit code $code"; exit 1; }
+  if [ "$code" != 0 ]; then cmp plan before && [ ! -s out ]; fi
+}
+
+# Checks how many locks are listed and how many keys are replaced, and that none of the first few
+# old keys opens a listed lock.
+expect_list() {
+  awk -v locks="$1" -v keys="$2" '
+    NR > 1 && NF == 11 {
+      listed++
+      if ($4 != "-" && ++replaced <= 20) old[replaced] = $4
+      for (at = 1; at <= 6; at++) pins[listed, at] = "/" $(5 + at) "/"
+    }
+    END {
+      if (listed != locks || replaced != keys) { print listed " locks, " replaced " keys"; exit 1 }
+      for (key in old) {
+        split(old[key], cuts, "-")
+        for (lock = 1; lock <= listed; lock++) {
+          for (at = 1; at <= 6 && index(pins[lock, at], "/" cuts[at] "/"); at++);
+          if (at > 6) { print old[key] " opens lock " lock; exit 1 }
+        }
+      }
+    }
+  ' out
+}
+
+rules() { printf 'cuts 6\ndepths 0-17\nmax-step 17\nmin-difference 2\n'; }
+
+# These doors are packed more tightly than a search would pack them, so each branch that reserve
+# tries is filled almost to the end before it turns out too small. Then the floor shifts.
+{
+  rules
+  echo 'master Building 17-17-17-17-17-17'
+  echo 'floor Hotel 5-7-17-17-17-17 under Building shares 1 2'
+  awk 'BEGIN {
+    for (a = 0; a < 17; a++) for (b = 0; b < 17; b++) for (c = 0; c < 17; c++) {
+      print "door Room." ++n " 5-7-" a "-" b "-" c "-" (a + b + c) % 17 " under Hotel"
+    }
+  }'
+} > plan
+rekey 1 Room.7
+rekey 1 Building --all
+rekey 0 Hotel
+expect_list 4914 4914
+rekey 0 Building
+expect_list 4915 1
+
+# Here the floor's doors fit a new branch.
+{
+  rules
+  echo 'master Building 17-17-17-17-17-17'
+  echo 'floor Hotel 5-17-17-17-17-16 under Building shares 1'
+} > plan
+"$PROGRAM" issue plan --under Hotel --keys 4998 > out
+rekey 0 Hotel.7
+expect_list 1 1
+rekey 0 Hotel --all
+expect_list 4999 4999
