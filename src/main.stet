@@ -26,7 +26,7 @@ claim never uses Plan.add except [
 claim before plan_file.updated(_, before, after) {
   after.follows(before)
     or any Proposal.applied_to(_, original) returned rekeyed {
-      original == before and rekeyed == after
+      original == before and rekeyed.plan == after
     }
 }
 
@@ -228,6 +228,16 @@ fn issue(edit plan: Plan, options: Issue) -> Text {
 }
 
 fn rekey(edit plan: Plan, options: Rekey) -> Text {
+  // What's printed is the list of the rekey that this command line asked for.
+  claim if succeeds {
+    any rekeying.rekey(rekeyed, lost, is_all_lost) returned list {
+      rekeyed == plan
+        and lost.name == options.lost
+        and is_all_lost == options.all
+        and any reports.rekey_list(_, listed) returned text { listed == list and text == result }
+    }
+  }
+
   lost = find_key(plan, options.lost)
   if lost.is_reserved {
     fail BadRequest { message: "{lost.name} is only reserved, so it has no key to lose" }
@@ -259,6 +269,10 @@ fn run(command: Command) -> Text {
 
   claim if succeeds and command is :reserve(_, options) and not options.dry_run {
     last reserve(changed, options) returned table and result == table and was_last_written(changed)
+  }
+
+  claim if succeeds and command is :rekey(_, options) and not options.dry_run {
+    last rekey(changed, options) returned list and result == list and was_last_written(changed)
   }
 
   match command {

@@ -148,6 +148,8 @@ pub fn Plan.add(edit self, key: Key) {
 
 // Makes a plan of keys that are known to fit together, each after its master.
 pub fn Plan.of(rules: Rules, take retired: List<Cuts>, keys: [Key]) -> Plan {
+  claim result.rules == rules and result.retired == old retired and result.keys == keys
+
   var plan = Plan(rules, retired)
   for key in keys {
     plan.add(key) catch _ { panic("{key.name} would break the plan's rules") }

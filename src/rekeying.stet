@@ -12,13 +12,18 @@ pub data NoReplacement { name: Text }
 // Replaces an issued key of the plan, or changes nothing. Returns the list for the locksmith.
 // With `is_all_lost`, the keys below a master are replaced even if they needn't be.
 pub fn rekey(edit plan: Plan, lost: Key, is_all_lost: Bool) -> List<Replacement> {
+  claim if fails { plan == old plan }
+  claim if succeeds { replacing.is_rekey(old plan, plan, lost, result) }
+
   proposal = propose(plan, lost, is_all_lost) else fail NoReplacement { name: lost.name }
-  list = proposal.list(plan)
-  plan = proposal.applied_to(plan)
-  list
+  rekeyed = proposal.applied_to(plan)
+  plan = rekeyed.plan
+  rekeyed.list
 }
 
 fn propose(plan: Plan, lost: Key, is_all_lost: Bool) -> Proposal? {
+  claim if result is some(proposal) { proposal.lost == lost }
+
   if not lost.is_master() { return for_door(plan, lost) }
   if not is_all_lost and for_master_alone(plan, lost) is some(proposal) { return proposal }
   for_new_branch(plan, lost) else for_shifted_branch(plan, lost)

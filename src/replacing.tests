@@ -19,7 +19,7 @@ fn apply(text: Str, changes: [(Text, Cuts)], spare: Str = "") {
     spare: plan.find(spare),
   }
 
-  expect proposal.applied_to(plan).retired.has(proposal.lost.cuts)
+  expect proposal.applied_to(plan).plan.retired.has(proposal.lost.cuts)
 }
 
 fn is_stopped(text: Str, changes: [(Text, Cuts)], spare: Str = "") -> Bool {

@@ -47,9 +47,25 @@ fn list_row(plan: Plan, key: Key) -> List<Text> {
   ]
 }
 
+// The same for a rekey's list, which also has the cuts that a key replaces.
+spec fn describes_replacement(row: [Text], item: Replacement) -> Bool {
+  row.size == 6
+    and describes(row[..3] + row[4..], item.now)
+    and if item.was.cuts == item.now.cuts { row[3] == "-" } else { spells(row[3], item.was.cuts) }
+}
+
 pub fn rekey_list(plan: Plan, list: [Replacement]) -> Text {
+  claim any unicode.format_table(table, _) returned text {
+    result.starts_with(text)
+      and table.size == 1 + list.size
+      and every at, item in list { describes_replacement(table[1 + at], item) }
+  }
+
   var rows: List<List<Text>> = [["Key", "Kind", "Cuts", "Replaces", "Master", "Lock accepts"]]
-  for item in list {
+  for done, item in list {
+    invariant rows.size == 1 + done
+    invariant every at in 0..done { describes_replacement(rows[1 + at], list[at]) }
+
     var row = list_row(plan, item.now)
     row.insert(3, if item.was.cuts == item.now.cuts { "-" } else { plan.rules.show(item.was.cuts) })
     rows.push(row)
