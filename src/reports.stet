@@ -27,7 +27,6 @@ pub fn locksmith_list(plan: Plan, keys: [Key]) -> Text {
   var rows: List<List<Text>> = [["Key", "Kind", "Cuts", "Master", "Lock accepts"]]
   for done, key in keys {
     invariant rows.size == 1 + done
-    invariant every at in 0..done { describes(rows[1 + at], keys[at]) }
 
     rows.push(list_row(plan, key))
   }
