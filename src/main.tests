@@ -2,8 +2,9 @@
 import server/scenarios {
   CommandResult, check_all_or_nothing, check_concurrent, read_file, run_command, write_file,
 }
-import ./model { Model }
+import ./model { Model, ModelKey }
 import ./random_plans { random_model }
+import ./rekey_model { branch_of, rekeyed }
 import ./samples { example_office, small_office }
 
 fn with_plan(plan: Str, scene: fn()) {
@@ -630,8 +631,12 @@ test "a rekey is for one issued key" with scenarios {
 
 type Few = Int where 0 <= it <= 4
 
-// Each u8 chooses one of the plan's masters, or one of its doors.
-type Event = issue(u8, keys: Few) | reserve(u8, more_tenants: Few, keys: Few) | lose_door(u8)
+// Each u8 chooses one of the plan's masters, doors or issued keys.
+type Event =
+  | issue(u8, keys: Few)
+  | reserve(u8, more_tenants: Few, keys: Few)
+  | lose_door(u8)
+  | rekey(u8, is_all: Bool)
 
 type History = List<Event> where it.size <= 10
 
@@ -656,6 +661,36 @@ fn expect_first_issue(edit model: Model, edit ever_cut: Set<Text>, list: Str) {
     expect cuts == model.written(model.keys[at].cuts) and ever_cut.add(cuts)
     model.keys[at].is_reserved = false
   }
+}
+
+// Runs a rekey, and fails the test unless the list and the file are the model's.
+fn expect_rekey(edit model: Model, edit ever_cut: Set<Text>, lost: ModelKey, is_all: Bool) {
+  outcome = run_command("rekey plan --lost {lost.name}{if is_all { " --all" } else { "" }}")
+  after = rekeyed(model, lost, is_all)?.model else {
+    expect outcome.exit_code == 1 and outcome.stdout == ""
+    return
+  }
+
+  expect outcome.exit_code == 0 and outcome.stdout.ends_with(repin)
+  rows = outcome.stdout.trim_suffix(repin).lines()[1..].map(line => line.words().list())
+  listed = branch_of(model, lost).filter(key => not key.is_reserved)
+  expect rows.size == listed.size
+
+  var text = Model { ..after, retired: model.retired }.text()
+  for at, was in listed {
+    now = after.keys.first_where(key => key.name == was.name) else panic("{was.name} is gone")
+    replaces = if now.cuts == was.cuts { "-" } else { model.written(was.cuts) }
+    expect rows[at][..5].join(" ")
+      == "{was.name} {was.kind} {model.written(now.cuts)} {replaces} {was.parent else "-"}"
+    if now.cuts != was.cuts {
+      expect ever_cut.add(model.written(now.cuts))
+      text.add("retired {replaces}  # was {was.name}\n")
+    }
+  }
+
+  expect read_file("plan") == text
+  model = after
+  write_file("plan", model.text())  // The model has all its retired keys at the top.
 }
 
 test "over a plan's life, no key is cut twice, and the file changes only as was printed" (
@@ -693,6 +728,11 @@ test "over a plan's life, no key is cut twice, and the file changes only as was 
           model.retired.push(lost.cuts)
           write_file("plan", model.text())
         }
+        :rekey(choice, is_all) => {
+          issued = model.keys.filter(key => not key.is_reserved)
+          lost = issued.get(choice % max(issued.size, 1)) else continue
+          expect_rekey(edit model, edit ever_cut, lost, is_all)
+        }
       }
 
       expect read_file("plan") == model.text()
@@ -719,6 +759,7 @@ test "every command starts with the plan's warnings, whether or not it's then re
       "list plan",
       "issue plan --under {master} {options}",
       "issue plan --under Nobody {options}",
+      "rekey plan --lost {master} --dry-run",
       "reserve plan --under {master} --tenants 1 {options}",
     ] {
       outcome = run_command(command)

@@ -43,3 +43,7 @@ expect_exit 3 sh -c '"$0" issue plan --under Ground --keys 1 >&4' "$PROGRAM"
 expect_text err 'the output is incomplete'
 expect_exit 0 "$PROGRAM" list plan
 expect_text out Ground.1
+
+# So is a rekey.
+expect_exit 3 sh -c '"$0" rekey plan --lost Ground.1 >&4' "$PROGRAM"
+expect_text plan '# was Ground.1'
