@@ -112,12 +112,12 @@ fn take_shallowest(edit depths: Depths) -> Depth? {
 }
 
 // The counts below the states that were met lately. Forgetting them only costs time.
-type Memo { counts: Map<State, Int> = Map(), weight: Int = 0 }
+type Memo { counts: Map<State, Int> = Map(), weight: Int = 0, is_hopeless: Bool? = none }
 
 const max_memo_weight = 2_000_000
 
 fn Memo.remember(edit self, state: State, count: Int) {
-  if @weight > max_memo_weight { self = Memo {} }
+  if @weight > max_memo_weight { self = Memo { is_hopeless: @is_hopeless } }
   @weight += state.threats.size + 8
   @counts[state] = count
 }
@@ -169,7 +169,7 @@ pub fn Space.next(edit self) -> Cuts? {
 // Extends the path, which has led to this state, to the first whole row.
 fn Space.complete(edit self, take state: State, edit memo: Memo) -> Bool {
   if state.at == @allowed.size { return true }
-  if memo.counts.get(state) == 0 { return false }
+  if memo.counts.get(state) == 0 or @is_hopeless(edit memo) { return false }
 
   @path.push(Step { untried: @choices(state) & @wanted[state.at], state })
   if @advance(edit memo) { return true }
@@ -203,8 +203,46 @@ fn Space.carry_along(edit self, zone: Threat) {
   }
 }
 
+// A walk that has met many dead ends stops once to ask whether it can end at all.
+fn Space.is_hopeless(self, edit memo: Memo) -> Bool {
+  if memo.is_hopeless is none and memo.weight > max_memo_weight / 10 {
+    memo.is_hopeless = @is_ending_blocked()
+  }
+
+  memo.is_hopeless == true
+}
+
+// Whether the last few positions have no wanted depths left, whatever comes before them. That's so
+// when every branch of a layout on the right is taken, and a walk would find it out for each
+// prefix.
+fn Space.is_ending_blocked(self) -> Bool {
+  var memo = Memo {}
+  for at in reverse 1..@allowed.size {
+    threats = @zones.filter(zone => {
+      @cells[zone.first_cell + at].chances == @cells[zone.first_cell].chances
+    })
+
+    if not @can_complete(State { at, reach: any_depth, threats }, edit memo) { return true }
+  }
+
+  false
+}
+
+fn Space.can_complete(self, state: State, edit memo: Memo) -> Bool {
+  if state.at == @allowed.size { return true }
+  if memo.counts.get(state) == 0 { return false }
+
+  var choices = @choices(state) & @wanted[state.at]
+  while take_shallowest(edit choices) is some(depth) {
+    if @can_complete(@after(state, depth), edit memo) { return true }
+  }
+
+  memo.remember(state, 0)
+  false
+}
+
 // Returns the remaining row that differs from `origin` in the fewest positions, and the first of
-// those. It looks everywhere, whatever `next` was told to want.
+// those. Like `next`, it looks only among the wanted depths.
 pub fn Space.nearest(self, origin: [Depth]) -> Cuts? {
   require origin.size == @allowed.size
 
@@ -229,8 +267,9 @@ fn Space.complete_near(
 ) -> Bool {
   if state.at == @allowed.size { return true }
   if memo.counts.get(state) is some(fewest) and changes < fewest { return false }
+  if @is_hopeless(edit memo) { return false }
 
-  var choices = @choices(state)
+  var choices = @choices(state) & @wanted[state.at]
   if changes == 0 { choices &= only(origin[state.at]) }
   while take_shallowest(edit choices) is some(depth) {
     row.push(depth)

@@ -1,3 +1,5 @@
+import random
+
 type Few = u8 where it < 16  // a set of the depths 0 to 3
 type Small = Int where 0 <= it <= 3
 data Zone { radius: Small, depths: [Few; 4] }
@@ -22,6 +24,7 @@ test "agrees with trying every row" (banned: [Few; 4], tightness: Small, zones: 
 
   expected = remaining_rows(allowed, 3 - tightness, zones)
   expect space.count() == expected.size
+  expect expected.is_empty() or not space.is_ending_blocked()
   for row in expected { expect space.next() == row }
   expect space.next() is none
 }
@@ -88,7 +91,22 @@ test "a dead end in the last position isn't tried for every prefix" {
   }
 
   expect space.count() == 0 and space.next() is none
-  expect space.nearest(Cuts.filled(18, 5)) is none
+  expect space.nearest(Cuts.filled(18, 5)) is none and space.is_ending_blocked()
+}
+
+// The scattered zones put nearly every prefix in a state of its own, so the memo is no help.
+test "nor is it when the prefixes all differ" {
+  var space = Space(List.filled(8, between(0, 19)), 19), rng = random.new(1)
+  for _ in 0..2000 {
+    cuts = Cuts.filled_by(8, _ => Depth(rng.below(20)))
+    space.exclude(2, at => only(cuts[at]))
+  }
+
+  for depth in 0..20 {
+    space.exclude(0, at => if at == 7 { only(depth) } else { any_depth })
+  }
+
+  expect space.next() is none and space.nearest(Cuts.filled(8, 5)) is none
 }
 
 expect within(2, 1) == between(0, 3) and within(99, 63) == any_depth
