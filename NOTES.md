@@ -1,10 +1,7 @@
 # Notes
 
 ## Open questions about the spec
-- **Should a master's new key be harder to make from the lost one?** `rekey` changes the fewest cuts,
-  as asked, so the two often differ in just one. Whoever has the lost key could try each depth in
-  each position, or file it down if the new cut is deeper. A larger `min-difference` is the only
-  guard against that today.
+None.
 
 ## Rules that must always hold
 1. No key opens a door outside its own group.
@@ -27,12 +24,15 @@
     still opens its doors.
 14. A rekey is recorded whole before it's printed, or changes nothing. Every tenant keeps as many
     keys, apart from a reserved door that's used up to replace a lost one.
+15. With `--to`, the lost key gets exactly the cuts that were given, or nothing changes. All the rules
+    above hold for those cuts too.
 
 ## Other rules
 - The difference between two keys is a number of cuts that each differ by enough depths. A sum of
   the depth differences can't be asked for.
 - A lock is an ordinary pin tumbler. Sidebars and doors that two tenants share aren't modeled.
 - A retired key may still be in someone's pocket, so a new key keeps the minimum difference from it.
+  That goes for cuts from `--to` too, and for the keys that the same rekey retires.
 - A plan whose existing keys break the rules is refused, with the line at fault. If it's only that a
   retired key opens a door that's in use, there's a warning instead.
 - Among branches with equally many doors, the one on the earlier line of the plan has the next turn.
@@ -41,9 +41,12 @@
 - Every master is treated as having a lock of its own, since a key that opened it would open every
   door below it.
 - A sub-master shares all the positions that its own master does, whether or not its line says so.
-- A candidate is counted only for the lowest branch that it fits, and a new key is never put inside
-  another master's branch. A door that's already in the file may lie there, and so may the door that
-  takes its cuts in a rekey. A master's new key may lie in the branch of a master below it.
+- A candidate is counted only for the lowest branch that it fits, and a search never puts a new key
+  inside another master's branch. A door that's already in the file may lie there, and so may the door
+  that takes its cuts in a rekey. A master's new key may lie in the branch of a master below it.
+- `--to` may put a door inside another master's branch, even a reserved tenant's, or move a branch
+  over somebody else's door, since a plan's file may have either. There's no warning.
+- If `--to` can't be used for several reasons, only one is given.
 - A new tenant's branch holds no existing key, apart from the masters above it. It may hold a
   retired key, and so may a branch that a rekey has shifted.
 - `reserve` gives a tenant a whole floor only if `--shares` asks for that.
@@ -51,7 +54,7 @@
 - A floor only follows the masters that were in the plan when the `reserve` began.
 - `reserve` gives up on a layout on a floor after 200 branches in a row were too small. When it
   fails, it says that the tenants can't fit only if there are too few candidates.
-- A repeated option takes its last value, apart from `--under` and `--lost`.
+- A repeated option takes its last value, apart from `--under`, `--lost` and `--to`.
 - Issuing under a reserved master issues that master too, and any reserved master above it. A rekey
   doesn't.
 - In a rekey, the keys below a master include the reserved ones. So a reserved master below it rules
