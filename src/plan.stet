@@ -72,6 +72,8 @@ pub type Refusal =
   | opens(Name, Name)  // the key, and the key whose lock it opens
   | overlaps(Name)
 
+pub data Misfit { key: Key, refusal: Refusal }
+
 fn conflict(rules: Rules, known: Key, key: Key) -> Refusal? {
   require known.cuts.size == key.cuts.size
   claim (result is none) == (respects(rules, known, key) and respects(rules, key, known))
@@ -146,13 +148,15 @@ pub fn Plan.add(edit self, key: Key) {
   @keys.push(key)
 }
 
-// Makes a plan of keys that are known to fit together, each after its master.
+// Makes a plan of these keys, each after its master, or fails with the first that doesn't fit.
 pub fn Plan.of(rules: Rules, take retired: List<Cuts>, keys: [Key]) -> Plan {
-  claim result.rules == rules and result.retired == old retired and result.keys == keys
+  claim if succeeds {
+    result.rules == rules and result.retired == old retired and result.keys == keys
+  }
 
   var plan = Plan(rules, retired)
   for key in keys {
-    plan.add(key) catch _ { panic("{key.name} would break the plan's rules") }
+    plan.add(key) catch refusal { fail Misfit { key, refusal } }
   }
 
   plan
@@ -161,7 +165,10 @@ pub fn Plan.of(rules: Rules, take retired: List<Cuts>, keys: [Key]) -> Plan {
 // The plan as it would be if this key and those below it were gone, and the issued ones retired.
 pub fn Plan.without(self, lost: Key) -> Plan {
   issued = @keys.filter(key => lost.heads(key) and not key.is_reserved)
-  Plan.of(@rules, @retired + issued.map(key => key.cuts), @keys.filter(key => not lost.heads(key)))
+  rest = @keys.filter(key => not lost.heads(key))
+  Plan.of(@rules, @retired + issued.map(key => key.cuts), rest) catch misfit {
+    panic("{misfit.key.name} would break the plan's rules")
+  }
 }
 
 // What a new key owes the keys before it, though one that's read from the file doesn't. A door

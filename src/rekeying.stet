@@ -16,7 +16,7 @@ pub fn rekey(edit plan: Plan, lost: Key, is_all_lost: Bool) -> List<Replacement>
   claim if succeeds { replacing.is_rekey(old plan, plan, lost, result) }
 
   proposal = propose(plan, lost, is_all_lost) else fail NoReplacement { name: lost.name }
-  rekeyed = proposal.applied_to(plan)
+  rekeyed = proposal.applied_to(plan) catch _ { panic("the search proposed an unsafe rekey") }
   plan = rekeyed.plan
   rekeyed.list
 }

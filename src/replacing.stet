@@ -1,8 +1,8 @@
 // What a rekey does to a plan. A search proposes the new cuts, and they only reach the plan through
 // the check here.
-import ./cutting { Cuts }
+import ./cutting { Cuts, Rules }
 import ./keys { Key }
-import ./plan { Plan }
+import ./plan { Misfit, Plan, Refusal }
 
 pub data Proposal {
   lost: Key,
@@ -164,28 +164,21 @@ fn Proposal.new_keys(self, plan: Plan) -> List<Key> {
   plan.keys.filter(key => @spare != key).map(key => @recut(key))
 }
 
-// Whether this key of the old plan comes through safely.
-fn Proposal.is_safe_for(self, plan: Plan, newly_retired: [Cuts], key: Key) -> Bool {
-  claim if result {
-    every cuts in newly_retired { not @recut(key).lock_accepts(cuts) }
-  }
-
-  claim if result and not @lost.heads(key) { @recut(key) == key }
-  claim if result and @lost.heads(key) {
-    every cuts in plan.retired + newly_retired {
-      not @recut(key).lock_accepts(cuts)
-        and (@recut(key).cuts == key.cuts or plan.rules.tells_apart(@recut(key).cuts, cuts))
-    }
+// How one of these retired keys would endanger a key of the old plan, or none if none would.
+fn Proposal.danger_to(self, key: Key, rules: Rules, retired: [Cuts]) -> Refusal? {
+  claim (result is none) == every cuts in retired {
+    not @recut(key).lock_accepts(cuts)
+      and (@recut(key).cuts == key.cuts or rules.tells_apart(@recut(key).cuts, cuts))
   }
 
   now = @recut(key)
-  if newly_retired.any(cuts => now.is_opened_by(cuts)) { return false }
-  if not @lost.heads(key) { return now == key }
-  if plan.retired.any(cuts => now.is_opened_by(cuts)) { return false }
+  is_changed = now.cuts != key.cuts
+  for cuts in retired {
+    if is_changed and not rules.differ_enough(now.cuts, cuts) { return :near_retired(cuts) }
+    if now.is_opened_by(cuts) { return :opened_by_retired(cuts) }
+  }
 
-  now.cuts == key.cuts
-    or (plan.retired.all(cuts => plan.rules.differ_enough(now.cuts, cuts))
-      and newly_retired.all(cuts => plan.rules.differ_enough(now.cuts, cuts)))
+  none
 }
 
 fn Proposal.may_use_up(self, spare: Key) -> Bool {
@@ -196,9 +189,9 @@ fn Proposal.may_use_up(self, spare: Key) -> Bool {
     and spare.cuts == @cuts_for(@lost.cuts)
 }
 
-// A proposal that broke a rule would be a bug in its search.
+// Fails with a Misfit if the new cuts aren't safe. A proposal that's about the wrong keys is a bug.
 pub fn Proposal.applied_to(self, plan: Plan) -> Rekeyed {
-  claim is_rekey(plan, result.plan, @lost, result.list)
+  claim if succeeds { is_rekey(plan, result.plan, @lost, result.list) }
 
   newly_retired = @newly_retired(plan)
   if not plan.keys.has(@lost) or not newly_retired.has(@lost.cuts) {
@@ -209,11 +202,22 @@ pub fn Proposal.applied_to(self, plan: Plan) -> Rekeyed {
     panic("the search used up a key that isn't the lost door's to take")
   }
 
-  if not plan.keys.all(key => @spare == key or @is_safe_for(plan, newly_retired, key)) {
-    panic("the search proposed an unsafe rekey")
+  if not plan.keys.all(key => @spare == key or @lost.heads(key) or @recut(key) == key) {
+    panic("the search changed a key outside the lost one's branch")
   }
 
   after = Plan.of(plan.rules, (copy plan.retired) + newly_retired, @new_keys(plan))
+  for key in plan.keys {
+    if @spare == key { continue }
+
+    // A lock outside the branch isn't repinned, so a key that was retired earlier may still open
+    // it.
+    shut_out = if @lost.heads(key) { after.retired[..] } else { newly_retired[..] }
+    if @danger_to(key, plan.rules, shut_out) is some(refusal) {
+      fail Misfit { key: @recut(key), refusal }
+    }
+  }
+
   list = @list(plan)
   prove retires(plan, after, @lost, list)
   prove shuts_out(plan, after, list)

@@ -19,13 +19,20 @@ fn apply(text: Str, changes: [(Text, Cuts)], spare: Str = "") {
     spare: plan.find(spare),
   }
 
-  expect proposal.applied_to(plan).plan.retired.has(proposal.lost.cuts)
+  rekeyed = proposal.applied_to(plan)
+  expect rekeyed.plan.retired.has(proposal.lost.cuts)
 }
 
 fn is_stopped(text: Str, changes: [(Text, Cuts)], spare: Str = "") -> Bool {
   sim.allow_panics(1)
   tasks.isolated(() => apply(text, changes, spare)) catch _ { return true }
   false
+}
+
+// The key that the proposal is refused for, and why.
+fn misfit_in(text: Str, changes: [(Text, Cuts)]) -> (Text, Refusal)? {
+  apply(text, changes) catch Misfit(misfit) { return (misfit.key.name, misfit.refusal) }
+  none
 }
 
 fn named(plan: Plan, name: Str) -> Key { plan.find(name) else panic("there's no {name}") }
@@ -42,13 +49,17 @@ test "a search can't keep the lost key, or change a key outside its branch" {
 }
 
 test "a search can't leave a lock of the branch open to a retired key, old or new" {
-  expect is_stopped(office, [("Acme", [2, 5, 4, 6])])
-  expect is_stopped("{office}retired 1521\n", [("Acme.1", [2, 5, 2, 1])])
+  by_lost_key = Refusal.opened_by_retired([2, 5, 1, 4])
+  expect misfit_in(office, [("Acme", [2, 5, 4, 6])]) == ("Acme.2", by_lost_key)
+  expect misfit_in(small_office, [("Acme", [2, 5, 4, 3])]) == ("Acme", by_lost_key)
+  expect misfit_in("{office}retired 1521\n", [("Acme.1", [2, 5, 2, 1])])
+    == ("Acme.1", :opened_by_retired([1, 5, 2, 1]))
 }
 
 test "a search can't give a key cuts that are near a retired key's" {
   shop = "cuts 1\ndepths 0-9\nmax-step 0\nmin-difference 1 by 2\nmaster Shop 1\nretired 5\n"
-  expect is_stopped(shop, [("Shop", [each(2, 4)])])
+  expect misfit_in(shop, [("Shop", [2])]) == ("Shop", :near_retired([1]))
+  expect misfit_in(shop, [("Shop", [4])]) == ("Shop", :near_retired([5]))
   apply(shop, [("Shop", [3])])
 }
 
@@ -56,4 +67,10 @@ test "a search can't use up a door that's issued, or somebody else's, or that it
   expect is_stopped(office, [("Lobby", [2, 2, 2, 3])], spare: "Acme.2")
   expect is_stopped(office, [("Acme.1", [2, 5, 2, 1])], spare: "Acme.2")
   expect is_stopped(office.replace("reserved ", ""), [("Lobby", [2, 2, 2, 3])], spare: "Hall")
+}
+
+test "cuts that the plan can't hold are refused with the key at fault, and the reason" {
+  expect misfit_in(office, [("Acme.1", [2, 5, 6, 1])]) == ("Acme.1", :cannot_cut(:too_steep(6, 1)))
+  expect misfit_in(office, [("Acme.1", [2, 5, 3, 6])]) == ("Acme.1", :retired)
+  expect misfit_in(office, [("Acme.1", [2, 5, 5, 2])]) == ("Acme.2", :too_close("Acme.1"))
 }
