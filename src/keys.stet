@@ -91,6 +91,13 @@ pub fn Key.first_unshared(self, other: Key) -> Size? {
   none
 }
 
+// Whether these cuts are this key's in every position that it shares.
+pub fn Key.has_in_branch(self, cuts: [Depth]) -> Bool {
+  require cuts.size == @cuts.size
+
+  every at, is_shared in @shares { not is_shared or cuts[at] == @cuts[at] }
+}
+
 pub spec fn Key.is_disjoint_from(self, other: Key) -> Bool {
   other.cuts.size == @cuts.size and any at in 0..@cuts.size {
     @shares[at] and other.shares[at] and @cuts[at] != other.cuts[at]

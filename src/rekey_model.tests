@@ -1,4 +1,4 @@
-// A slow and obvious rekey, written from the words of its ticket. Where those say what `issue` or
+// A slow and obvious rekey, written from the words of its tickets. Where those say what `issue` or
 // `reserve` would find, it edits the plan's text and asks them.
 import ./issuing
 import ./model { Model, ModelKey, in_branch, opens }
@@ -58,7 +58,7 @@ fn rows_by_nearness(model: Model, cuts: [Int]) -> List<List<Int>> {
   model.every_row().sorted_by(row => (positions.count(at => row[at] != cuts[at]), row))
 }
 
-// Whether the plan works with these keys changed. The first of them is the lost master's.
+// Whether the plan works with these keys changed. The first of them is the lost one's.
 fn works(model: Model, changed: [ModelKey]) -> Bool {
   after = with_keys(model, changed)
   if not changed.all(key => after.retired.all(cuts => after.differ(key.cuts, cuts))) {
@@ -140,4 +140,23 @@ pub fn rekeyed(model: Model, lost: ModelKey, is_all: Bool) -> Outcome? {
   if lost.is_door() { return rekey_door(model, lost) }
   if not is_all and rekey_master_alone(model, lost) is some(outcome) { return outcome }
   rekey_new_branch(model, lost) else rekey_shifted_branch(model, lost)
+}
+
+// With `--to`. Returns none if the cuts can't be used.
+pub fn rekeyed_to(model: Model, lost: ModelKey, cuts: [Int], is_all: Bool) -> Model? {
+  if cuts == lost.cuts { return none }
+  line = model.line_of(lost)
+  if is_all and not lost.is_door() and in_branch(cuts, line) { return none }
+
+  var changed: List<ModelKey> = [ModelKey { ..lost, cuts }]
+  for below in branch_of(model, lost)[1..] {
+    var key = copy below
+    for position in line.flat_map(master => master.shares) {
+      key.cuts[position - 1] = cuts[position - 1]
+    }
+
+    if key != below { changed.push(key) }
+  }
+
+  if works(model, changed) { with_keys(model, changed) } else { none }
 }

@@ -1,13 +1,19 @@
-// Retires a lost key, and finds the keys that replace it.
+// Retires a lost key, and replaces it with cuts that are found or that the manager chose.
 import ./cutting { Cuts }
 import ./issuing
 import ./keys { Key }
-import ./plan { Plan }
+import ./plan { Misfit, Plan }
 import ./recutting
 import ./replacing { Proposal, Replacement }
 import ./reserving
 
 pub data NoReplacement { name: Text }
+
+// Why a lost key can't have the cuts that were chosen for it.
+pub type Objection =
+  | same_cuts
+  | same_shared_cuts  // so the keys below it, which are lost too, would stay
+  | misfit(Misfit)
 
 // Replaces an issued key of the plan, or changes nothing. Returns the list for the locksmith.
 // With `is_all_lost`, the keys below a master are replaced even if they needn't be.
@@ -17,6 +23,23 @@ pub fn rekey(edit plan: Plan, lost: Key, is_all_lost: Bool) -> List<Replacement>
 
   proposal = propose(plan, lost, is_all_lost) else fail NoReplacement { name: lost.name }
   rekeyed = proposal.applied_to(plan) catch _ { panic("the search proposed an unsafe rekey") }
+  plan = rekeyed.plan
+  rekeyed.list
+}
+
+// The same, but the lost key gets these cuts, and nothing is searched for.
+pub fn rekey_to(edit plan: Plan, lost: Key, cuts: Cuts, is_all_lost: Bool) -> List<Replacement> {
+  require cuts.size == lost.cuts.size
+  claim if fails { plan == old plan }
+  claim if succeeds { replacing.is_rekey(old plan, plan, lost, result) }
+
+  if cuts == lost.cuts { fail Objection.same_cuts }
+  if is_all_lost and lost.has_in_branch(cuts) { fail Objection.same_shared_cuts }
+
+  rekeyed = with_cuts(plan, lost, cuts).applied_to(plan) catch misfit {
+    fail Objection.misfit(misfit)
+  }
+
   plan = rekeyed.plan
   rekeyed.list
 }
@@ -58,7 +81,11 @@ fn for_new_branch(plan: Plan, lost: Key) -> Proposal? {
 }
 
 fn for_shifted_branch(plan: Plan, lost: Key) -> Proposal? {
-  cuts = try recutting.shifted(plan, lost)
+  with_cuts(plan, lost, try recutting.shifted(plan, lost))
+}
+
+// Each key below the lost one takes these cuts where it shares them, and keeps the rest.
+fn with_cuts(plan: Plan, lost: Key, cuts: Cuts) -> Proposal {
   var new_cuts = Map.of_pairs([(lost.cuts, cuts)])
   for key in plan.keys.filter(key => lost.is_above(key)) {
     new_cuts[key.cuts] =

@@ -1,7 +1,8 @@
-import ./model { Model, ModelKey, opens }
+import ./cutting { Depth }
+import ./model { Model, ModelKey, in_branch, opens }
 import ./plan_file
 import ./random_plans { random_let_floors, random_model }
-import ./rekey_model { Way, branch_of, rekeyed }
+import ./rekey_model { Way, branch_of, rekeyed, rekeyed_to }
 
 // The harm that a rekey must never do, however its keys were chosen.
 fn expect_no_harm(before: Model, after: Model, lost: ModelKey, listed: [Text]) {
@@ -23,23 +24,35 @@ fn expect_no_harm(before: Model, after: Model, lost: ModelKey, listed: [Text]) {
   expect gone.size <= 1 and gone.all(key => key.is_reserved and key.parent == lost.parent)
 }
 
-fn expect_same_as_model(model: Model, lost: ModelKey, is_all: Bool) {
-  if lost.is_reserved { return }
+// Runs a rekey. `expected` is the model's plan after it, or none if it has to be refused.
+fn expect_outcome<E>(
+  model: Model,
+  lost: ModelKey,
+  is_all: Bool,
+  expected: Model?,
+  run: fn(edit Plan, Key) -> List<Replacement> fails E,
+) {
   before = plan_file.parse(model.text())
   lost_key = before.find(lost.name) else panic("{lost.name} wasn't read")
   var plan = copy before
-  list = rekey(edit plan, lost_key, is_all) catch _ { [] }
-  outcome = rekeyed(model, lost, is_all) else {
+  list = run(edit plan, lost_key) catch _ { [] }
+  after = expected else {
     expect list.is_empty() and plan == before
     return
   }
 
-  expect plan == plan_file.parse(outcome.model.text())
+  expect plan == plan_file.parse(after.text())
   listed = list.map(item => Text(item.now.name))
   expect listed == branch_of(model, lost).filter(key => not key.is_reserved).map(key => key.name)
   expect list.all(item => item.was == before.find(item.now.name) and plan.keys.has(item.now))
   expect not is_all or list.all(item => plan.retired.has(item.was.cuts))
-  expect_no_harm(model, outcome.model, lost, listed)
+  expect_no_harm(model, after, lost, listed)
+}
+
+fn expect_same_as_model(model: Model, lost: ModelKey, is_all: Bool) {
+  if lost.is_reserved { return }
+  expected = rekeyed(model, lost, is_all)?.model
+  expect_outcome(model, lost, is_all, expected, (edit plan, key) => rekey(edit plan, key, is_all))
 }
 
 test "a rekey gives the model's keys, and does no harm" (seed: Int, is_all: Bool) {
@@ -82,4 +95,61 @@ test "the plans reach every way of rekeying, and refusals" {
 
   expect ways.count(way => way is none) >= 5
   for way in Way.all { expect ways.count(other => other == way) >= 5 }
+}
+
+fn expect_every_row_as_model(model: Model, choice: u8, is_all: Bool) {
+  issued = model.keys.filter(key => not key.is_reserved)
+  lost = issued.get(choice % max(issued.size, 1)) else return
+  for row in model.every_row() {
+    cuts = row.map(depth => Depth(depth))
+    expected = rekeyed_to(model, lost, row, is_all)
+    expect_outcome(model, lost, is_all, expected, (edit plan, key) => {
+      rekey_to(edit plan, key, cuts, is_all)
+    })
+  }
+}
+
+test "each row of chosen cuts is taken or refused as the model says, and does no harm" (
+  seed: Int,
+  choice: u8,
+  is_all: Bool,
+) {
+  expect_every_row_as_model(random_model(seed), choice, is_all)
+}
+
+test "so is each row in a building that has been let for years" (
+  seed: Int,
+  choice: u8,
+  is_all: Bool,
+) {
+  expect_every_row_as_model(random_let_floors(seed), choice, is_all)
+}
+
+// What chosen cuts do. No search would pick the last two.
+type Move = door | master_alone | shift | into_other_branch | over_other_door
+
+fn move_of(model: Model, lost: ModelKey, row: [Int]) -> Move {
+  line = model.line_of(lost)
+  outside = model.keys.filter(key => not model.line_of(key).has(lost) and not line.has(key))
+  if lost.is_door() {
+    is_inside = outside.any(key => not key.is_door() and in_branch(row, model.line_of(key)))
+    return if is_inside { :into_other_branch } else { :door }
+  }
+
+  if in_branch(row, line) { return :master_alone }
+  new_line = model.line_of(ModelKey { ..lost, cuts: row })
+  if outside.any(key => in_branch(key.cuts, new_line)) { :over_other_door } else { :shift }
+}
+
+test "the plans allow every kind of move to chosen cuts" {
+  var moves = List<Move>()
+  for seed in 0..40 {
+    model = random_model(seed)
+    for lost in model.keys.filter(key => not key.is_reserved) {
+      usable = model.every_row().filter(row => rekeyed_to(model, lost, row, false) is not none)
+      moves.append(Set.of(usable.map(row => move_of(model, lost, row))).keys())
+    }
+  }
+
+  for move in Move.all { expect moves.count(other => other == move) >= 5 }
 }
