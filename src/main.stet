@@ -3,8 +3,10 @@ import cli
 import io
 import system
 import ./capacity
+import ./cutting { Cuts, Rules }
 import ./issuing { TooFewKeys }
 import ./keys { Key, Name }
+import ./objections
 import ./plan { Plan }
 import ./plan_file { Mistake }
 import ./rekeying { NoReplacement }
@@ -63,6 +65,7 @@ data Issue {
 
 data Rekey {
   lost: Text,     // the key that was lost
+  to: Text?,      // the cuts to give it, written as in the plan, in place of a search
   all: Bool,      // replace the keys below it too, as when a tenant has left with them
   dry_run: Bool,  // leave the plan as it is
 }
@@ -71,7 +74,7 @@ Keyroom is cli.Cli { command as "COMMAND" }
 Count is cli.Cli
 Reserve is cli.Cli { under as "--under MASTER", shares as "--shares POSITIONS" }
 Issue is cli.Cli { under as "--under MASTER" }
-Rekey is cli.Cli { lost as "--lost NAME" }
+Rekey is cli.Cli { lost as "--lost NAME", to as "--to CUTS" }
 
 // A command line that doesn't suit the plan.
 data BadRequest { message: Text }
@@ -188,6 +191,13 @@ fn parse_positions(plan: Plan, list: Str) -> List<Size> {
   })
 }
 
+fn parse_new_cuts(rules: Rules, lost: Key, word: Str) -> Cuts {
+  if rules.parse_cuts(word) is some(cuts) and cuts.size == rules.cut_count { return cuts }
+
+  row = "{rules.cut_count.with_noun("cut")} with depths {rules.shallowest}-{rules.deepest}"
+  fail BadRequest { message: "--to takes {row}, written like {rules.show(lost.cuts)}" }
+}
+
 fn reserve(edit plan: Plan, options: Reserve) -> Text {
   claim plan.follows(old plan)
   claim if succeeds {
@@ -229,10 +239,20 @@ fn issue(edit plan: Plan, options: Issue) -> Text {
 
 fn rekey(edit plan: Plan, options: Rekey) -> Text {
   // What's printed is the list of the rekey that this command line asked for.
-  claim if succeeds {
+  claim if succeeds and options.to is none {
     any rekeying.rekey(rekeyed, lost, is_all_lost) returned list {
       rekeyed == plan
         and lost.name == options.lost
+        and is_all_lost == options.all
+        and any reports.rekey_list(_, listed) returned text { listed == list and text == result }
+    }
+  }
+
+  claim if succeeds and options.to is some(word) {
+    any rekeying.rekey_to(rekeyed, lost, cuts, is_all_lost) returned list {
+      rekeyed == plan
+        and lost.name == options.lost
+        and (old plan).rules.parse_cuts(word) == cuts
         and is_all_lost == options.all
         and any reports.rekey_list(_, listed) returned text { listed == list and text == result }
     }
@@ -243,7 +263,15 @@ fn rekey(edit plan: Plan, options: Rekey) -> Text {
     fail BadRequest { message: "{lost.name} is only reserved, so it has no key to lose" }
   }
 
-  list = rekeying.rekey(edit plan, lost, options.all)
+  list = if options.to is some(word) {
+    cuts = parse_new_cuts(plan.rules, lost, word)
+    rekeying.rekey_to(edit plan, lost, cuts, options.all) catch objection {
+      fail BadRequest { message: objections.explain(plan, lost, cuts, objection) }
+    }
+  } else {
+    rekeying.rekey(edit plan, lost, options.all)
+  }
+
   reports.rekey_list(plan, list)
 }
 
@@ -321,6 +349,10 @@ fn main() -> u8 {
 
   if keyroom.command is :rekey(_, _) and times_given("--lost") > 1 {
     return report_error(bad_input, "rekey takes --lost only once, so run it for each key")
+  }
+
+  if keyroom.command is :rekey(_, _) and times_given("--to") > 1 {
+    return report_error(bad_input, "rekey takes --to only once, so choose one row of cuts")
   }
 
   output = run(keyroom.command) catch failure {

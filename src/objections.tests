@@ -1,0 +1,24 @@
+import ./cutting { Depth }
+import ./plan_file
+import ./random_plans { random_model }
+import ./rekeying
+
+// The wording of each reason is tested in main.tests.
+test "every row that's refused gets a reason, and not a crash" (
+  seed: Int,
+  choice: u8,
+  is_all: Bool,
+) {
+  model = random_model(seed)
+  before = plan_file.parse(model.text())
+  issued = before.keys.filter(key => not key.is_reserved)
+  lost = issued.get(choice % max(issued.size, 1)) else return
+  for row in model.every_row() {
+    var plan = copy before
+    cuts = row.map(depth => Depth(depth))
+    _ = rekeying.rekey_to(edit plan, lost, cuts, is_all) catch objection {
+      message = explain(plan, lost, cuts, objection)
+      expect message.starts_with("can't give {lost.name} the cuts {model.written(row)}: ")
+    }
+  }
+}
