@@ -4,7 +4,7 @@ import server/scenarios {
 }
 import ./model { Model, ModelKey }
 import ./random_plans { random_model }
-import ./rekey_model { branch_of, rekeyed }
+import ./rekey_model { branch_of, rekeyed, rekeyed_to }
 import ./samples { example_office, small_office }
 
 fn with_plan(plan: Str, scene: fn()) {
@@ -814,12 +814,24 @@ type Event =
   | reserve(u8, more_tenants: Few, keys: Few)
   | lose_door(u8)
   | rekey(u8, is_all: Bool)
+  | rekey_to(u8, row: u16, is_all: Bool)
 
 type History = List<Event> where it.size <= 10
 
 fn choose_master(model: Model, choice: u8) -> Text {
   masters = model.keys.filter(key => not key.is_door())
   masters[choice % masters.size].name
+}
+
+// Few rows can be used, so half of the choices are among those.
+fn choose_row(model: Model, lost: ModelKey, choice: u16) -> List<Int> {
+  var rows = model.every_row()
+  if choice % 2 == 0 {
+    usable = rows.filter(row => rekeyed_to(model, lost, row, false) is not none)
+    if not usable.is_empty() { rows = usable }
+  }
+
+  rows[choice / 2 % rows.size]
 }
 
 // Adds the keys that the last command wrote, and fails the test unless they keep every rule.
@@ -841,10 +853,22 @@ fn expect_first_issue(edit model: Model, edit ever_cut: Set<Text>, list: Str) {
 }
 
 // Runs a rekey, and fails the test unless the list and the file are the model's.
-fn expect_rekey(edit model: Model, edit ever_cut: Set<Text>, lost: ModelKey, is_all: Bool) {
-  outcome = run_command("rekey plan --lost {lost.name}{if is_all { " --all" } else { "" }}")
-  after = rekeyed(model, lost, is_all)?.model else {
-    expect outcome.exit_code == 1 and outcome.stdout == ""
+fn expect_rekey(
+  edit model: Model,
+  edit ever_cut: Set<Text>,
+  lost: ModelKey,
+  is_all: Bool,
+  to: List<Int>? = none,
+) {
+  command = "rekey plan --lost {lost.name}{if is_all { " --all" } else { "" }}"
+  (outcome, expected, refusal_code) = if to is some(cuts) {
+    (run_command("{command} --to {model.written(cuts)}"), rekeyed_to(model, lost, cuts, is_all), 2)
+  } else {
+    (run_command(command), rekeyed(model, lost, is_all)?.model, 1)
+  }
+
+  after = expected else {
+    expect outcome.exit_code == refusal_code and outcome.stdout == ""
     return
   }
 
@@ -910,6 +934,11 @@ test "over a plan's life, no key is cut twice, and the file changes only as was 
           lost = issued.get(choice % max(issued.size, 1)) else continue
           expect_rekey(edit model, edit ever_cut, lost, is_all)
         }
+        :rekey_to(choice, row, is_all) => {
+          issued = model.keys.filter(key => not key.is_reserved)
+          lost = issued.get(choice % max(issued.size, 1)) else continue
+          expect_rekey(edit model, edit ever_cut, lost, is_all, to: choose_row(model, lost, row))
+        }
       }
 
       expect read_file("plan") == model.text()
@@ -937,6 +966,7 @@ test "every command starts with the plan's warnings, whether or not it's then re
       "issue plan --under {master} {options}",
       "issue plan --under Nobody {options}",
       "rekey plan --lost {master} --dry-run",
+      "rekey plan --lost {master} --to {model.written(model.every_row()[0])} --dry-run",
       "reserve plan --under {master} --tenants 1 {options}",
     ] {
       outcome = run_command(command)
@@ -953,6 +983,7 @@ table Sample | arguments: Str {
   reserve    | "reserve plan --tenants 2 --keys 2"
   rekey_door | "rekey plan --lost Acme.1"
   rekey_all  | "rekey plan --lost Acme --all"
+  rekey_to   | "rekey plan --lost Acme.1 --to 2521"
 }
 
 test "two commands at once act as if one ran after the other" (first: Sample, second: Sample)
@@ -973,8 +1004,9 @@ test "whatever fails, a key is only printed once it's recorded" with scenarios {
 }
 
 test "whatever fails, a rekey is only printed once it's recorded" with scenarios {
+  command = each("rekey plan --lost Acme.1", "rekey plan --lost Acme.1 --to 2521")
   with_plan(small_office, () => {
-    outcome = simulate(() => run_command("rekey plan --lost Acme.1"))
+    outcome = simulate(() => run_command(command))
     is_recorded =
       read_file("plan") == small_office.replace("2525", "2521") + "retired 2525  # was Acme.1\n"
     expect is_recorded or (outcome.stdout.is_empty() and outcome.exit_code != 0)

@@ -56,6 +56,13 @@ expect_list 4914 4914
 rekey 0 Building
 expect_list 4915 1
 
+# Chosen cuts, now that about 5,000 keys are retired too. The first would bring the old floor back.
+rekey 2 Hotel --to 5-7-17-17-17-17
+rekey 0 Hotel --to 9-11-17-17-17-17 --all
+expect_list 4914 4914
+grep -q '^floor Hotel 9-11-17-17-17-17 ' plan
+grep -q '^door Room.7 9-11-0-0-6-6 ' plan
+
 # Here the floor's doors fit a new branch.
 {
   rules
