@@ -27,17 +27,54 @@ pub fn rekey(edit plan: Plan, lost: Key, is_all_lost: Bool) -> List<Replacement>
   rekeyed.list
 }
 
-// The same, but the lost key gets these cuts, and nothing is searched for.
+// Whether `now` is what a key's cuts become when the lost key gets `chosen`.
+spec fn is_recut(lost: Key, chosen: Cuts, was: Key, now: Cuts) -> Bool {
+  if was.cuts == lost.cuts { return now == chosen }
+  if lost.is_above(was) { takes_shared(lost, chosen, was, now) } else { now == was.cuts }
+}
+
+spec fn takes_shared(lost: Key, chosen: Cuts, was: Key, now: Cuts) -> Bool {
+  now.size == chosen.size and every at, depth in now {
+    if lost.shares.get(at) == true { chosen[at] == depth } else { was.cuts.get(at) == depth }
+  }
+}
+
+// Like `rekey`, but the lost key gets these cuts, and nothing is searched for.
 pub fn rekey_to(edit plan: Plan, lost: Key, cuts: Cuts, is_all_lost: Bool) -> List<Replacement> {
   require cuts.size == lost.cuts.size
   claim if fails { plan == old plan }
   claim if succeeds { replacing.is_rekey(old plan, plan, lost, result) }
+  claim if succeeds {
+    any now in plan.keys { now.name == lost.name and now.cuts == cuts }
+  }
+
+  // No key is used up, and no other changes.
+  claim if succeeds {
+    every was in old plan.keys {
+      any now in plan.keys { now.name == was.name and is_recut(lost, cuts, was, now.cuts) }
+    }
+  }
+
+  // A tenant who has left with every key is shut out.
+  claim if succeeds and is_all_lost {
+    every was in old plan.keys {
+      if lost.heads(was) and not was.is_reserved { plan.retired.has(was.cuts) }
+    }
+  }
 
   if cuts == lost.cuts { fail Objection.same_cuts }
   if is_all_lost and lost.has_in_branch(cuts) { fail Objection.same_shared_cuts }
 
   rekeyed = with_cuts(plan, lost, cuts).applied_to(plan) catch misfit {
     fail Objection.misfit(misfit)
+  }
+
+  prove every was in plan.keys {
+    if lost.is_above(was) and was.cuts != lost.cuts { lost.encloses(was) }
+  }
+
+  prove every was in plan.keys {
+    if is_all_lost and lost.heads(was) { not is_recut(lost, cuts, was, was.cuts) }
   }
 
   plan = rekeyed.plan
@@ -86,11 +123,24 @@ fn for_shifted_branch(plan: Plan, lost: Key) -> Proposal? {
 
 // Each key below the lost one takes these cuts where it shares them, and keeps the rest.
 fn with_cuts(plan: Plan, lost: Key, cuts: Cuts) -> Proposal {
-  var new_cuts = Map.of_pairs([(lost.cuts, cuts)])
-  for key in plan.keys.filter(key => lost.is_above(key)) {
+  claim result.lost == lost and result.spare is none and result.cuts_for(lost.cuts) == cuts
+  claim every key in plan.keys { is_recut(lost, cuts, key, result.cuts_for(key.cuts)) }
+
+  var new_cuts = Map<Cuts, Cuts>()
+  for done, key in plan.keys {
+    invariant every at, was in plan.keys {
+      if at < done and lost.is_above(was) {
+        new_cuts.get(was.cuts) is some(now) and takes_shared(lost, cuts, was, now)
+      } else {
+        not new_cuts.has(was.cuts)
+      }
+    }
+
+    if not lost.is_above(key) { continue }
     new_cuts[key.cuts] =
       Cuts.filled_by(cuts.size, at => if lost.shares[at] { cuts[at] } else { key.cuts[at] })
   }
 
+  new_cuts[lost.cuts] = cuts
   Proposal { lost, new_cuts }
 }

@@ -105,7 +105,7 @@ spec fn opens_alike(before: Plan, after: Plan) -> Bool {
   }
 }
 
-fn Proposal.cuts_for(self, cuts: Cuts) -> Cuts { @new_cuts.get(cuts) else cuts }
+pub fn Proposal.cuts_for(self, cuts: Cuts) -> Cuts { @new_cuts.get(cuts) else cuts }
 
 spec fn Proposal.turns(self, was: Key, now: Key) -> Bool {
   is_same_but_for_cuts(was, now)
@@ -191,7 +191,22 @@ fn Proposal.may_use_up(self, spare: Key) -> Bool {
 
 // Fails with a Misfit if the new cuts aren't safe. A proposal that's about the wrong keys is a bug.
 pub fn Proposal.applied_to(self, plan: Plan) -> Rekeyed {
-  claim if succeeds { is_rekey(plan, result.plan, @lost, result.list) }
+  claim if succeeds {
+    plan.keys.has(@lost) and is_rekey(plan, result.plan, @lost, result.list)
+  }
+
+  claim if succeeds {
+    every was in plan.keys {
+      @spare == was
+        or any now in result.plan.keys { now.name == was.name and now.cuts == @cuts_for(was.cuts) }
+    }
+  }
+
+  claim if succeeds {
+    every was in plan.keys {
+      was.is_reserved or @cuts_for(was.cuts) == was.cuts or result.plan.retired.has(was.cuts)
+    }
+  }
 
   newly_retired = @newly_retired(plan)
   if not plan.keys.has(@lost) or not newly_retired.has(@lost.cuts) {
