@@ -760,8 +760,21 @@ const unusable = [
   ("Acme.1", "574864", "it would be too close to the lost key 574863. {too_close}"),
   ("Acme.1", "574810", "Acme.2 (574810) would be too close to Acme.1. {too_close}"),
   ("Acme.1", "574841", "it would be too close to Acme. {too_close}"),
-  ("Acme.1", "574847", "the key of Acme.1 would open the lock of Acme.3"),
-  ("Floor-1", "134263", "the key of Floor-3 would open the lock of Floor-1"),
+  (
+    "Acme.1",
+    "574847",
+    "the key of Acme.1 (574847) would open the lock of Acme.3, which would accept 3/5 5/7 2/4 6/8 2/4 1/7",
+  ),
+  (
+    "Floor-1",
+    "134263",
+    "the key of Floor-3 (132641) would open the lock of Floor-1, which would accept 1/3 3/5 2/4 2/6 4/6 1/3. Try another depth in position 1 or 2",
+  ),
+  (
+    "Building",
+    "938463",
+    "the key of Acme.1 (574863) would open the lock of Acme, which would accept 5/9 3/7 2/4/8 4/6/8 4/6 1/3. Try another depth in position 5 or 6",
+  ),
   ("Acme", "074841", "it has to keep Floor-1's cut of 5 in position 1"),
   ("Acme", "577941", "Acme.2 (577910) would step from 9 to 1, and the greatest step is 7"),
   (
@@ -790,6 +803,15 @@ test "a shift has to take each key below far enough from its old one" with scena
     example_office,
     "--lost Acme --to 575899",
     "can't give Acme the cuts 575899: Acme.1 (575863) would be too close to Acme.1's old key 574863. {too_close}",
+  )
+}
+
+test "a shared cut isn't blamed for letting in a key that would take it too" with scenarios {
+  lock = "the lock of Acme, which would accept 3/5 5/7 2/6 2/6 4/6 1/3"
+  expect_refusal(
+    example_office.replace("574863", "574843"),
+    "--lost Acme --to 576263",
+    "can't give Acme the cuts 576263: the key of Acme.1 (576243) would open {lock}. Try another depth in position 6",
   )
 }
 

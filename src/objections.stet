@@ -4,6 +4,7 @@ import ./keys { Key }
 import ./pinning
 import ./plan { Misfit, Plan }
 import ./rekeying { Objection }
+import ./replacing { Proposal }
 
 pub fn explain(plan: Plan, lost: Key, cuts: Cuts, objection: Objection) -> Text {
   reason = match objection {
@@ -13,25 +14,27 @@ pub fn explain(plan: Plan, lost: Key, cuts: Cuts, objection: Objection) -> Text 
     } else {
       "--all needs a change to a shared cut, and {lost.name} shares none that it's free to change"
     }
-    :misfit(misfit) => explain_misfit(plan, lost, misfit) + advice(plan, lost, cuts, misfit)
+    :misfit(misfit) => explain_misfit(plan, rekeying.with_cuts(plan, lost, cuts), misfit)
   }
 
   "can't give {lost.name} the cuts {plan.rules.show(cuts)}: {reason}"
 }
 
-// The positions that a key shares and its master doesn't, such as `3 or 4`.
-fn movable_positions(plan: Plan, key: Key) -> Text? {
-  parent = plan.master_of(key)
-  var positions = List<Text>()
-  for at, is_shared in key.shares {
-    if is_shared and parent?.shares[at] != true { positions.push("{at + 1}") }
-  }
-
-  if positions.is_empty() { none } else { positions.join(" or ") }
+// Lists positions as in `3 or 4`, or returns none if there aren't any.
+fn positions_where(cut_count: Size, is_listed: fn(Size) -> Bool) -> Text? {
+  positions = List.filled_by(cut_count, at => at).filter(at => is_listed(at))
+  if positions.is_empty() { none } else { positions.map(at => "{at + 1}").join(" or ") }
 }
 
-fn explain_misfit(plan: Plan, lost: Key, misfit: Misfit) -> Text {
+// The positions that a key shares and its master doesn't.
+fn movable_positions(plan: Plan, key: Key) -> Text? {
+  parent = plan.master_of(key)
+  positions_where(key.cuts.size, at => key.shares[at] and parent?.shares[at] != true)
+}
+
+fn explain_misfit(plan: Plan, proposal: Proposal, misfit: Misfit) -> Text {
   rules = plan.rules
+  lost = proposal.lost
   key = misfit.key
 
   // The manager hasn't seen the new cuts of a key below the lost one.
@@ -44,14 +47,16 @@ fn explain_misfit(plan: Plan, lost: Key, misfit: Misfit) -> Text {
     :retired => "{name} would have the cuts of a retired key"
     :near_retired(cuts) =>
       "{name} would be too close to {old_key(plan, lost, cuts)}. {least_difference(rules)}"
-    :opened_by_retired(cuts) => {
-      lock = "the lock of {key.name}, which would accept {pinning.describe(key)}"
-      "{old_key(plan, lost, cuts)} would open {lock}"
-    }
+    :opened_by_retired(cuts) =>
+      "{old_key(plan, lost, cuts)} would open {opened_lock(plan, proposal, key, cuts)}"
     :too_close(other) => "{name} would be too close to {other}. {least_difference(rules)}"
     :does_not_share(master, at) =>
       "{name} has to keep {master}'s cut of {lost.cuts[at]} in position {at + 1}"
-    :opens(opener, lock) => "the key of {opener} would open the lock of {lock}"
+    :opens(opener, lock) => {
+      cuts = as_proposed(plan, proposal, opener).cuts
+      opened = opened_lock(plan, proposal, as_proposed(plan, proposal, lock), cuts)
+      "the key of {opener} ({rules.show(cuts)}) would open {opened}"
+    }
     :overlaps(other) => {
       "the branches of {key.name} and {other} would overlap. "
         + "They need different cuts in a position that both share"
@@ -74,13 +79,32 @@ fn least_difference(rules: Rules) -> Text {
   "Keys have to differ in at least {rules.min_differing.with_noun("cut")}{by_gap}"
 }
 
-// The other pins of a lock may let an old key in, whatever the master's unshared cuts are.
-fn advice(plan: Plan, lost: Key, cuts: Cuts, misfit: Misfit) -> Text {
-  if misfit.refusal is :opened_by_retired(_)
-      and lost.has_in_branch(cuts)
-      and movable_positions(plan, lost) is some(positions) {
-    return ". Try changing a cut that {lost.name} shares, in position {positions}"
+fn as_proposed(plan: Plan, proposal: Proposal, name: Str) -> Key {
+  proposal.recut(plan.find(name) else panic("a rekey keeps each key's name"))
+}
+
+// Describes a lock that would open for these cuts, and how to shut them out.
+fn opened_lock(plan: Plan, proposal: Proposal, lock: Key, cuts: Cuts) -> Text {
+  lost = proposal.lost
+  chosen = proposal.cuts_for(lost.cuts)
+  described = "the lock of {lock.name}, which would accept {pinning.describe(lock)}"
+  if not lock.chain().has(chosen) { return described }
+
+  // Blame the cuts that only the chosen ones let in. A key below would follow a shared one.
+  others = lock.chain().filter(pinned => pinned != chosen)
+  is_below = proposal.new_cuts.any((_, now) => now == cuts)
+  blamed = positions_where(cuts.size, at => {
+    others.all(pinned => pinned[at] != cuts[at]) and not (is_below and lost.shares[at])
+  })
+
+  if blamed is some(positions) {
+    return "{described}. Try another depth in position {positions}"
   }
 
-  ""
+  // The lock's other pins let those cuts in, whatever the lost key's are.
+  if lost.has_in_branch(chosen) and movable_positions(plan, lost) is some(positions) {
+    return "{described}. Try changing a cut that {lost.name} shares, in position {positions}"
+  }
+
+  described
 }

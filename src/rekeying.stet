@@ -122,7 +122,7 @@ fn for_shifted_branch(plan: Plan, lost: Key) -> Proposal? {
 }
 
 // Each key below the lost one takes these cuts where it shares them, and keeps the rest.
-fn with_cuts(plan: Plan, lost: Key, cuts: Cuts) -> Proposal {
+pub fn with_cuts(plan: Plan, lost: Key, cuts: Cuts) -> Proposal {
   claim result.lost == lost and result.spare is none and result.cuts_for(lost.cuts) == cuts
   claim every key in plan.keys { is_recut(lost, cuts, key, result.cuts_for(key.cuts)) }
 

@@ -114,7 +114,7 @@ spec fn Proposal.turns(self, was: Key, now: Key) -> Bool {
     and every at, cuts in was.masters { now.masters[at] == @cuts_for(cuts) }
 }
 
-fn Proposal.recut(self, key: Key) -> Key {
+pub fn Proposal.recut(self, key: Key) -> Key {
   claim @turns(key, result)
 
   Key { ..key, cuts: @cuts_for(key.cuts), masters: key.masters.map(cuts => @cuts_for(cuts)) }
