@@ -1,3 +1,4 @@
+import random
 import ./cutting { Depth }
 import ./model { Model, ModelKey, in_branch, opens }
 import ./plan_file
@@ -27,12 +28,12 @@ fn expect_no_harm(before: Model, after: Model, lost: ModelKey, listed: [Text]) {
 // Runs a rekey. `expected` is the model's plan after it, or none if it has to be refused.
 fn expect_outcome<E>(
   model: Model,
+  before: Plan,
   lost: ModelKey,
   is_all: Bool,
   expected: Model?,
   run: fn(edit Plan, Key) -> List<Replacement> fails E,
 ) {
-  before = plan_file.parse(model.text())
   lost_key = before.find(lost.name) else panic("{lost.name} wasn't read")
   var plan = copy before
   list = run(edit plan, lost_key) catch _ { [] }
@@ -52,7 +53,15 @@ fn expect_outcome<E>(
 fn expect_same_as_model(model: Model, lost: ModelKey, is_all: Bool) {
   if lost.is_reserved { return }
   expected = rekeyed(model, lost, is_all)?.model
-  expect_outcome(model, lost, is_all, expected, (edit plan, key) => rekey(edit plan, key, is_all))
+  before = plan_file.parse(model.text())
+  expect_outcome(
+    model,
+    before,
+    lost,
+    is_all,
+    expected,
+    (edit plan, key) => rekey(edit plan, key, is_all),
+  )
 }
 
 test "a rekey gives the model's keys, and does no harm" (seed: Int, is_all: Bool) {
@@ -97,13 +106,14 @@ test "the plans reach every way of rekeying, and refusals" {
   for way in Way.all { expect ways.count(other => other == way) >= 5 }
 }
 
-fn expect_every_row_as_model(model: Model, choice: u8, is_all: Bool) {
+fn expect_rows_as_model(model: Model, choice: u8, rows: [List<Int>], is_all: Bool) {
   issued = model.keys.filter(key => not key.is_reserved)
   lost = issued.get(choice % max(issued.size, 1)) else return
-  for row in model.every_row() {
+  before = plan_file.parse(model.text())
+  for row in rows {
     cuts = row.map(depth => Depth(depth))
     expected = rekeyed_to(model, lost, row, is_all)
-    expect_outcome(model, lost, is_all, expected, (edit plan, key) => {
+    expect_outcome(model, before, lost, is_all, expected, (edit plan, key) => {
       rekey_to(edit plan, key, cuts, is_all)
     })
   }
@@ -114,7 +124,8 @@ test "each row of chosen cuts is taken or refused as the model says, and does no
   choice: u8,
   is_all: Bool,
 ) {
-  expect_every_row_as_model(random_model(seed), choice, is_all)
+  model = random_model(seed)
+  expect_rows_as_model(model, choice, model.every_row(), is_all)
 }
 
 test "so is each row in a building that has been let for years" (
@@ -122,7 +133,10 @@ test "so is each row in a building that has been let for years" (
   choice: u8,
   is_all: Bool,
 ) {
-  expect_every_row_as_model(random_let_floors(seed), choice, is_all)
+  // The model is slow with this many rows, so each run draws an eighth of them.
+  model = random_let_floors(seed)
+  var rng = random.new(seed)
+  expect_rows_as_model(model, choice, model.every_row().filter(_ => rng.chance(0.125)), is_all)
 }
 
 // What chosen cuts do. No search would pick the last two.
