@@ -51,6 +51,50 @@ test "an issue that a retired key leaves no room for says so" with scenarios {
   })
 }
 
+fn blank_warning(name: Str) -> Text {
+  "keyroom: warning: an uncut blank may open the lock of {name}\n"
+}
+
+test "a key with the lowest depth in every position is issued, with a warning" with scenarios {
+  expected = """
+    Key         Kind  Cuts    Master    Lock accepts
+    Building.1  door  000000  Building  0/3 0/5 0/2 0/6 0/4 0/1
+
+    """
+  with_plan(example_office, () => {
+    expect run_command("issue plan --under Building --keys 1")
+      == CommandResult { stdout: expected, stderr: blank_warning("Building.1") }
+  })
+}
+
+const shallow_shop = """
+  cuts 4
+  depths 1-12
+  max-step 8
+  min-difference 1 by 2
+
+  master House 6-8-1-1
+  tenant Shop  1-8-1-1 under House shares 1
+  door   Front 1-1-5-7 under Shop
+  door   Store 1-4-9-3 under Shop
+
+  """
+
+test "a lock that only takes a blank with its masters' cuts gets the warning too" with scenarios {
+  expected = """
+    Key    Kind    Cuts     Master  Lock accepts
+    House  master  6-8-1-1  -       6 8 1 1
+    Shop   tenant  1-8-1-1  House   1/6 8 1 1
+    Front  door    1-1-5-7  Shop    1/6 1/8 1/5 1/7
+    Store  door    1-4-9-3  Shop    1/6 4/8 1/9 1/3
+
+    """
+  with_plan(shallow_shop, () => {
+    expect run_command("list plan")
+      == CommandResult { stdout: expected, stderr: blank_warning("Front") }
+  })
+}
+
 test "a plan that can't be used is refused" with scenarios {
   with_plan("{small_office}door A 2515 under Acme\n", () => {
     expect run_command("list plan")
