@@ -1037,8 +1037,52 @@ test "every command starts with the plan's warnings, whether or not it's then re
     ] {
       outcome = run_command(command)
       messages = outcome.stderr.lines()
-      expect messages.size == warnings.size + if outcome.exit_code == 0 { 0 } else { 1 }
+      later = if outcome.exit_code == 0 { blank_locks(model, outcome.stdout).size } else { 1 }
+      expect messages.size == warnings.size + later
       for at, warning in warnings { expect messages[at] == "keyroom: warning: {warning}" }
+    }
+  })
+}
+
+// The printed locks that have the lowest depth in every pin stack, going by the output alone.
+fn blank_locks(model: Model, output: Str) -> List<Text> {
+  rows = output.cut_text("\n\n").0.lines()
+  if not rows[0].ends_with("Lock accepts") { return [] }
+  rows[1..].filter_map(row => {
+    cells = row.words().list()
+    stacks = cells.last_items(model.cut_count)
+    if stacks.all(stack => stack.split('/').has("{model.shallowest}")) {
+      copy cells[0]
+    } else {
+      none
+    }
+  })
+}
+
+test "a command warns of just the locks that it prints and that a blank may open" (
+  seed: Int,
+  choice: u8,
+  row: u16,
+  keys: Few,
+) with scenarios {
+  model = random_model(seed)
+  master = choose_master(model, choice)
+  lost = model.keys[choice % model.keys.size]
+  with_plan(model.text(), () => {
+    for command in [
+      "rekey plan --lost {lost.name} --to {model.written(choose_row(model, lost, row))}",
+      "rekey plan --lost {lost.name}",
+      "rekey plan --lost {master} --all",
+      "issue plan --under {master} --keys {keys}",
+      "reserve plan --under {master} --tenants 1 --keys {keys}",
+    ] {
+      write_file("plan", model.text())
+      for step in ["{command} --dry-run", command, "list plan", "count plan --find 0"] {
+        outcome = run_command(step)
+        printed = if outcome.exit_code == 0 { blank_locks(model, outcome.stdout) } else { [] }
+        expect outcome.stderr.lines().filter(line => line.contains("blank")).map(line => "{line}\n")
+          == printed.map(name => blank_warning(name))
+      }
     }
   })
 }
