@@ -26,6 +26,8 @@ None.
     keys, apart from a reserved door that's used up to replace a lost one.
 15. With `--to`, the lost key gets exactly the cuts that were given, or nothing changes. All the rules
     above hold for those cuts too.
+16. Every printed lock that accepts the lowest depth in every position gets a warning, and no other
+    does.
 
 ## Other rules
 - The difference between two keys is a number of cuts that each differ by enough depths. A sum of
@@ -60,6 +62,8 @@ None.
 - In a rekey, the keys below a master include the reserved ones. So a reserved master below it rules
   out step 2, and no retired key may open a reserved key's lock.
 - A rekey warns about the plan as it found it, even if it goes on to mend that lock.
+- Each lock that a blank may open has a warning line of its own, in the list's order, after the
+  warnings about retired keys. A master's lock counts too. A reserved key's has none until it's issued.
 - When a rekey uses up a reserved door, that line's comment goes with it.
 - If a key is retired that's too close to a reserved key, or opens its lock, the plan is refused
   until the reserved line is deleted.

@@ -11,7 +11,7 @@ import ./plan { Plan }
 import ./plan_file { Mistake }
 import ./rekeying { NoReplacement }
 import ./replacing { Proposal }
-import ./reports
+import ./reports { Report }
 import ./reserving { TenantCount, TooFewBranches }
 
 // A search can't add a key on the easier terms that one from the file gets. A rekey adds the
@@ -109,20 +109,21 @@ spec fn was_last_written(plan: Plan) -> Bool {
 fn change_plan<E>(
   file: cli.File,
   is_dry_run: Bool,
-  change: pure fn(edit Plan) -> Text fails E,
-) -> Text {
+  change: pure fn(edit Plan) -> Report fails E,
+) -> Report {
   claim never uses files except [files.read, io.update]
   claim if is_dry_run { io.update never called }
   claim if succeeds and not is_dry_run { io.update returned _ }
 
   if is_dry_run {
     var plan = load(file)
-    return change(edit plan)
-      + "\nThis was a dry run. Nothing is recorded, so no key may be cut from it.\n"
+    var report = change(edit plan)
+    report.text.add("\nThis was a dry run. Nothing is recorded, so no key may be cut from it.\n")
+    return report
   }
 
   // Nothing can be printed during an update, so the warnings wait until it's over.
-  var output = "", warnings = List<Text>()
+  var output = Report { text: "" }, warnings = List<Text>()
   io.update(file.path(), contents => {
     // The bytes that are saved read back as the changed plan.
     claim if succeeds {
@@ -198,7 +199,7 @@ fn parse_new_cuts(rules: Rules, lost: Key, word: Str) -> Cuts {
   fail BadRequest { message: "--to takes {row}, written like {rules.show(lost.cuts)}" }
 }
 
-fn reserve(edit plan: Plan, options: Reserve) -> Text {
+fn reserve(edit plan: Plan, options: Reserve) -> Report {
   claim plan.follows(old plan)
   claim if succeeds {
     any reserving.reserve(_, request) returned _ {
@@ -215,10 +216,10 @@ fn reserve(edit plan: Plan, options: Reserve) -> Text {
   }
 
   tenants = reserving.reserve(edit plan, request)
-  reports.reservations(plan, tenants, options.keys)
+  Report { text: reports.reservations(plan, tenants, options.keys) }
 }
 
-fn issue(edit plan: Plan, options: Issue) -> Text {
+fn issue(edit plan: Plan, options: Issue) -> Report {
   claim plan.follows(old plan)
 
   // What's printed is the list of the keys that were issued for this command line.
@@ -226,8 +227,8 @@ fn issue(edit plan: Plan, options: Issue) -> Text {
     any issuing.issue(_, master, count) returned issued {
       master.name == options.under
         and count == options.keys
-        and any reports.locksmith_list(_, listed) returned text {
-          listed == issued and text == result
+        and any reports.locksmith_list(_, listed) returned report {
+          listed == issued and report == result
         }
     }
   }
@@ -237,14 +238,16 @@ fn issue(edit plan: Plan, options: Issue) -> Text {
   reports.locksmith_list(plan, issued)
 }
 
-fn rekey(edit plan: Plan, options: Rekey) -> Text {
+fn rekey(edit plan: Plan, options: Rekey) -> Report {
   // What's printed is the list of the rekey that this command line asked for.
   claim if succeeds and options.to is none {
     any rekeying.rekey(rekeyed, lost, is_all_lost) returned list {
       rekeyed == plan
         and lost.name == options.lost
         and is_all_lost == options.all
-        and any reports.rekey_list(_, listed) returned text { listed == list and text == result }
+        and any reports.rekey_list(_, listed) returned report {
+          listed == list and report == result
+        }
     }
   }
 
@@ -254,7 +257,9 @@ fn rekey(edit plan: Plan, options: Rekey) -> Text {
         and lost.name == options.lost
         and (old plan).rules.parse_cuts(word) == cuts
         and is_all_lost == options.all
-        and any reports.rekey_list(_, listed) returned text { listed == list and text == result }
+        and any reports.rekey_list(_, listed) returned report {
+          listed == list and report == result
+        }
     }
   }
 
@@ -285,7 +290,7 @@ spec fn Command.must_save(self) -> Bool {
 }
 
 // Returns what to print.
-fn run(command: Command) -> Text {
+fn run(command: Command) -> Report {
   claim if succeeds and command.must_save() { io.update returned _ }
   claim if not command.must_save() { io.update never called }
 
@@ -306,7 +311,7 @@ fn run(command: Command) -> Text {
   match command {
     :count(file, options) => {
       plan = load(file)
-      reports.capacity_table(plan, capacity.survey(plan, options.find))
+      Report { text: reports.capacity_table(plan, capacity.survey(plan, options.find)) }
     }
     :reserve(file, options) =>
       change_plan(file, options.dry_run, (edit plan) => reserve(edit plan, options))
@@ -335,9 +340,12 @@ fn times_given(option: Str) -> Int {
 }
 
 fn main() -> u8 {
-  // Nothing is printed until the command has succeeded, and so has saved what it issued.
+  // Nothing is printed until the command has succeeded, and so has saved what it issued. Its
+  // warnings go first, so they aren't lost if the rest is.
   claim before io.write_stdout(printed) {
-    any run(_) returned text { printed == text.bytes }
+    any run(_) returned report {
+      printed == report.text.bytes and warn(report.warnings) returned _
+    }
   }
 
   claim never uses Stdout except [io.write_stdout, cli.read, cli.report]
@@ -387,7 +395,8 @@ fn main() -> u8 {
     }
   }
 
-  io.write_stdout(output) catch e {
+  warn(output.warnings)
+  io.write_stdout(output.text) catch e {
     return report_error(output_lost, "the output is incomplete: {e.text()}")
   }
 

@@ -32,9 +32,12 @@ test "list prints the issued keys and their locks, and not the reserved ones" wi
 
 test "a retired key that still opens a door gets a warning" with scenarios {
   with_plan("{small_office}retired 1524\n", () => {
-    outcome = run_command(each("list plan", "issue plan --under Ground --keys 1"))
+    (command, later) =
+      each(("list plan", ""), ("issue plan --under Ground --keys 1", blank_warning("Ground.1")))
+    outcome = run_command(command)
     expect outcome.exit_code == 0
-    expect outcome.stderr == "keyroom: warning: the retired key 1524 opens the lock of Acme.1\n"
+    expect outcome.stderr
+      == "keyroom: warning: the retired key 1524 opens the lock of Acme.1\n{later}"
   })
 }
 
@@ -64,6 +67,18 @@ test "a key with the lowest depth in every position is issued, with a warning" w
   with_plan(example_office, () => {
     expect run_command("issue plan --under Building --keys 1")
       == CommandResult { stdout: expected, stderr: blank_warning("Building.1") }
+  })
+}
+
+test "retiring the blank's row keeps it out of new locks, and a rekey retires it too"
+    with scenarios {
+  with_plan("{example_office}retired 000000\n", () => {
+    outcome = run_issue("Building", 20)
+    expect outcome.exit_code == 0 and outcome.stderr == ""
+
+    write_file("plan", "{example_office}door Hall 000000 under Building\n")
+    expect run_command("rekey plan --lost Hall").stderr == ""
+    expect read_file("plan")?.ends_with("retired 000000  # was Hall\n") == true
   })
 }
 
@@ -302,8 +317,11 @@ test "keys taken one at a time leave another branch its last key" with scenarios
   with_plan(tiny_office("1233", "1212", "1222"), () => {
     expect run_command(each("count plan", "count plan --find 10000"))
       == CommandResult { stdout: "{table}\n{count_legend}" }
-    expect run_issue("Building", 1)
-      == CommandResult { stdout: "{heading}Building.1  door  1111  Building  1 1/2 1/3 1/3\n" }
+    expect run_issue("Building", 1) == CommandResult {
+      stdout: "{heading}Building.1  door  1111  Building  1 1/2 1/3 1/3\n",
+      stderr: blank_warning("Building.1"),
+    }
+
     expect run_issue("Building", 1)
       == CommandResult { stdout: "{heading}Building.2  door  1123  Building  1 1/2 2/3 3\n" }
     expect run_issue("Acme", 1) == CommandResult {
@@ -650,7 +668,8 @@ test "a lost door in a full branch uses up a reserved one, until there are none"
     """
   after = full_shop.cut_text("door").0 + "door Front 13 under Shop\nretired 12  # was Front\n"
   with_plan(full_shop, () => {
-    expect run_command("rekey plan --lost Front") == CommandResult { stdout: expected + repin }
+    expect run_command("rekey plan --lost Front")
+      == CommandResult { stdout: expected + repin, stderr: blank_warning("Front") }
     expect read_file("plan") == after
 
     expect run_command("rekey plan --lost Front") == CommandResult {

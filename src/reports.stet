@@ -7,6 +7,27 @@ import ./pinning
 import ./plan { Plan }
 import ./replacing { Replacement }
 
+// What a command prints once it has succeeded. A list of locks comes with its own warnings, so that
+// no command can print one and forget them.
+pub data Report { text: Text, warnings: List<Text> = [] }
+
+fn blank_warning(key: Key) -> Text { "an uncut blank may open the lock of {key.name}" }
+
+// Whether there's a warning for each of these locks that accepts the lowest depth in every
+// position, and for no other.
+spec fn warns_of_blanks(warnings: [Text], rules: Rules, keys: [Key]) -> Bool {
+  blank = List.filled(rules.cut_count, rules.shallowest)
+  warnings == keys.filter(key => key.lock_accepts(blank)).map(key => blank_warning(key))
+}
+
+// On some makes of lock, the lowest depth is the blank's own edge.
+fn blank_warnings(rules: Rules, keys: [Key]) -> List<Text> {
+  claim warns_of_blanks(result, rules, keys)
+
+  blank = Cuts.filled(rules.cut_count, rules.shallowest)
+  keys.filter(key => key.is_opened_by(blank)).map(key => blank_warning(key))
+}
+
 fn master_name(plan: Plan, key: Key) -> Text { plan.master_of(key)?.name else "-" }
 
 // Whether this row of the list has the key's name and cuts, and the pins of the key's own lock.
@@ -17,9 +38,10 @@ spec fn describes(row: [Text], key: Key) -> Bool {
     and every cuts: Cuts { pinning.lets_in(row[4], cuts) == key.lock_accepts(cuts) }
 }
 
-pub fn locksmith_list(plan: Plan, keys: [Key]) -> Text {
+pub fn locksmith_list(plan: Plan, keys: [Key]) -> Report {
+  claim warns_of_blanks(result.warnings, plan.rules, keys)
   claim any unicode.format_table(table, _) returned text {
-    text == result
+    text == result.text
       and table.size == 1 + keys.size
       and every at, key in keys { describes(table[1 + at], key) }
   }
@@ -31,7 +53,7 @@ pub fn locksmith_list(plan: Plan, keys: [Key]) -> Text {
     rows.push(list_row(plan, key))
   }
 
-  unicode.format_table(rows, [])
+  Report { text: unicode.format_table(rows, []), warnings: blank_warnings(plan.rules, keys) }
 }
 
 fn list_row(plan: Plan, key: Key) -> List<Text> {
@@ -53,9 +75,10 @@ spec fn describes_replacement(row: [Text], item: Replacement) -> Bool {
     and if item.was.cuts == item.now.cuts { row[3] == "-" } else { spells(row[3], item.was.cuts) }
 }
 
-pub fn rekey_list(plan: Plan, list: [Replacement]) -> Text {
+pub fn rekey_list(plan: Plan, list: [Replacement]) -> Report {
+  claim warns_of_blanks(result.warnings, plan.rules, list.map(item => item.now))
   claim any unicode.format_table(table, _) returned text {
-    result.starts_with(text)
+    result.text.starts_with(text)
       and table.size == 1 + list.size
       and every at, item in list { describes_replacement(table[1 + at], item) }
   }
@@ -70,8 +93,11 @@ pub fn rekey_list(plan: Plan, list: [Replacement]) -> Text {
     rows.push(row)
   }
 
-  unicode.format_table(rows, [])
-    + "\nCut each key that replaces another, and repin every lock in this list.\n"
+  Report {
+    text: unicode.format_table(rows, [])
+      + "\nCut each key that replaces another, and repin every lock in this list.\n",
+    warnings: blank_warnings(plan.rules, list.map(item => item.now)),
+  }
 }
 
 // The cuts that a master shares with its branch, such as `57****`.

@@ -18,7 +18,7 @@ fn stack(model: Model, key: ModelKey, at: Size) -> Text {
 test "the list gives each key, its master and its lock as the file has them" (seed: Int) {
   model = random_model(seed)
   plan = plan_file.parse(model.text())
-  expect cells(locksmith_list(plan, plan.keys)) == model.keys.map(key => {
+  expect cells(locksmith_list(plan, plan.keys).text) == model.keys.map(key => {
     start: List<Text> = [key.name, key.kind, model.written(key.cuts), key.parent else "-"]
     start + List.filled_by(model.cut_count, at => stack(model, key, at))
   })
