@@ -681,6 +681,41 @@ test "a lost door in a full branch uses up a reserved one, until there are none"
   })
 }
 
+fn no_replacement(door: Str, master: Str? = none) -> Text {
+  refusal = "keyroom: found no safe replacement for {door}, so nothing was changed"
+  name = master else return "{refusal}\n"
+  "{refusal}. A rekey with --lost {name} --all would shut it out, "
+    + "but every key below {name} would change\n"
+}
+
+const packed_shop = example_office + """
+  tenant Shop 710021 under Floor-2 shares 3 4 5
+  door Shop.1 710023 under Shop
+  door Shop.2 710025 under Shop
+  door Shop.3 710027 under Shop
+  door Shop.4 710029 under Shop
+
+  """
+
+test "a lost door with no replacement points to a rekey of its whole branch" with scenarios {
+  expected = """
+    Key     Kind    Cuts    Replaces  Master   Lock accepts
+    Shop    tenant  710051  710021    Floor-2  3/7 1/5 0/2 0/6 4/5 1
+    Shop.1  door    710053  710023    Shop     3/7 1/5 0/2 0/6 4/5 1/3
+    Shop.2  door    710055  710025    Shop     3/7 1/5 0/2 0/6 4/5 1/5
+    Shop.3  door    710057  710027    Shop     3/7 1/5 0/2 0/6 4/5 1/7
+    Shop.4  door    710059  710029    Shop     3/7 1/5 0/2 0/6 4/5 1/9
+
+    """
+  with_plan(packed_shop, () => {
+    expect run_command("rekey plan --lost Shop.1{each("", " --all", " --dry-run")}")
+      == CommandResult { exit_code: 1, stderr: no_replacement("Shop.1", master: "Shop") }
+    expect read_file("plan") == packed_shop
+
+    expect run_command("rekey plan --lost Shop --all") == CommandResult { stdout: expected + repin }
+  })
+}
+
 test "a rekey is for one issued key" with scenarios {
   with_plan(full_shop, () => {
     expect run_command("rekey plan --lost Side") == refused("the plan has no key named Side")
