@@ -3,7 +3,7 @@ import server/scenarios {
   CommandResult, check_all_or_nothing, check_concurrent, read_file, run_command, write_file,
 }
 import ./model { Model, ModelKey }
-import ./random_plans { random_model }
+import ./random_plans { filled, random_model }
 import ./rekey_model { branch_of, rekeyed, rekeyed_to }
 import ./samples { example_office, small_office }
 
@@ -1138,6 +1138,48 @@ test "a command warns of just the locks that it prints and that a blank may open
           == printed.map(name => blank_warning(name))
       }
     }
+  })
+}
+
+// Fills a plan, and loses a door of each master. A refusal has to name the master's rekey just when
+// that command works. Returns its exit code after each refusal.
+fn try_ways_out(seed: Int) -> List<Int> {
+  model = filled(random_model(seed), period: 50)
+  var exit_codes = List<Int>()
+  for master in model.keys.filter(key => not key.is_door()) {
+    door = model.keys.first_where(key => {
+      key.is_door() and not key.is_reserved and key.parent == master.name
+    }) else continue
+
+    write_file("plan", model.text())
+    outcome = run_command("rekey plan --lost {door.name}")
+    if outcome.exit_code == 0 { continue }
+    expect outcome.exit_code == 1 and outcome.stdout == "" and read_file("plan") == model.text()
+
+    whole = run_command("rekey plan --lost {master.name} --all")
+    works = whole.exit_code == 0
+    expect outcome.stderr.ends_with(
+      no_replacement(door.name, if works { master.name } else { none })
+    )
+    expect works == (read_file("plan")?.contains("  # was {door.name}\n") == true)
+    expect whole.exit_code != 1 or whole.stderr.ends_with(no_replacement(master.name))
+    exit_codes.push(whole.exit_code)
+  }
+
+  exit_codes
+}
+
+test "a door's refusal points to its master's rekey just when that would work" (seed: Int)
+    with scenarios {
+  with_plan("", () => { _ = try_ways_out(seed) })
+}
+
+test "those plans have masters whose rekey works, has no room, or is refused as only reserved"
+    with scenarios {
+  with_plan("", () => {
+    var exit_codes = List<Int>()
+    for seed in 0..20 { exit_codes += try_ways_out(seed) }
+    for code in 0..=2 { expect exit_codes.count(other => other == code) >= 2 }
   })
 }
 

@@ -164,6 +164,19 @@ pub fn random_let_floors(seed: Int) -> Model {
   model
 }
 
+// Gives each master doors until it has no more room. One in every `period` is reserved.
+pub fn filled(take model: Model, period: Int) -> Model {
+  for master in model.keys.filter(key => not key.is_door()) {
+    for cuts in model.candidates(master.name) {
+      is_reserved = model.keys.size % period == 0
+      door = ModelKey { name: "R{model.keys.size}", cuts, parent: master.name, is_reserved }
+      if model.permits(door) { model.keys.push(door) }
+    }
+  }
+
+  model
+}
+
 // How many of the models have such a key.
 fn count_with(models: [Model], is_such: fn(Model, ModelKey) -> Bool) -> Int {
   models.count(model => model.keys.any(key => is_such(model, key)))

@@ -2,7 +2,7 @@ import random
 import ./cutting { Depth }
 import ./model { Model, ModelKey, in_branch, opens }
 import ./plan_file
-import ./random_plans { random_let_floors, random_model }
+import ./random_plans { filled, random_let_floors, random_model }
 import ./rekey_model { Way, branch_of, rekeyed, rekeyed_to }
 
 // The harm that a rekey must never do, however its keys were chosen.
@@ -67,19 +67,6 @@ fn expect_same_as_model(model: Model, lost: ModelKey, is_all: Bool) {
 test "a rekey gives the model's keys, and does no harm" (seed: Int, is_all: Bool) {
   model = random_model(seed)
   for lost in model.keys { expect_same_as_model(model, lost, is_all) }
-}
-
-// Gives each master doors until it has no more room. One in every `period` is reserved.
-fn filled(take model: Model, period: Int) -> Model {
-  for master in model.keys.filter(key => not key.is_door()) {
-    for cuts in model.candidates(master.name) {
-      is_reserved = model.keys.size % period == 0
-      door = ModelKey { name: "R{model.keys.size}", cuts, parent: master.name, is_reserved }
-      if model.permits(door) { model.keys.push(door) }
-    }
-  }
-
-  model
 }
 
 test "so does a rekey in a plan that's full" (seed: Int, period: u8, is_all: Bool) {
