@@ -61,6 +61,8 @@ None.
   doesn't.
 - In a rekey, the keys below a master include the reserved ones. So a reserved master below it rules
   out step 2, and no retired key may open a reserved key's lock.
+- A door's refusal never points to a master that's only reserved, since that can't be rekeyed, or to a
+  master further up.
 - A rekey warns about the plan as it found it, even if it goes on to mend that lock.
 - Each lock that a blank may open has a warning line of its own, in the list's order, after the
   warnings about retired keys. A master's lock counts too. A reserved key's has none until it's issued.

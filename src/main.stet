@@ -381,8 +381,15 @@ fn main() -> u8 {
           "found room for {e.found} of the {e.wanted} tenants, so nothing was reserved. {outlook}",
         )
       }
-      NoReplacement(e) =>
-        report_error(no_room, "found no safe replacement for {e.name}, so nothing was changed")
+      NoReplacement(e) => {
+        var message = "found no safe replacement for {e.name}, so nothing was changed"
+        if e.way_out is some(master) {
+          message.add(". A rekey with --lost {master} --all would shut it out, ")
+          message.add("but every key below {master} would change")
+        }
+
+        report_error(no_room, message)
+      }
       Mistake(e) => {
         place = if e.line_number is some(number) {
           "line {number} of the plan"

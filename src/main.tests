@@ -672,10 +672,8 @@ test "a lost door in a full branch uses up a reserved one, until there are none"
       == CommandResult { stdout: expected + repin, stderr: blank_warning("Front") }
     expect read_file("plan") == after
 
-    expect run_command("rekey plan --lost Front") == CommandResult {
-      exit_code: 1,
-      stderr: "keyroom: found no safe replacement for Front, so nothing was changed\n",
-    }
+    expect run_command("rekey plan --lost Front")
+      == CommandResult { exit_code: 1, stderr: no_replacement("Front", master: "Shop") }
 
     expect read_file("plan") == after
   })
@@ -713,6 +711,16 @@ test "a lost door with no replacement points to a rekey of its whole branch" wit
     expect read_file("plan") == packed_shop
 
     expect run_command("rekey plan --lost Shop --all") == CommandResult { stdout: expected + repin }
+  })
+}
+
+test "a tenant that's reserved one more door than it's issued can replace a lost key"
+    with scenarios {
+  with_plan(example_office, () => {
+    (keys, stderr) = each((4, no_replacement("Tenant-1.1", master: "Tenant-1")), (5, ""))
+    expect run_command("reserve plan --tenants 20 --keys {keys}").exit_code == 0
+    expect run_issue("Tenant-1", 4).exit_code == 0
+    expect run_command("rekey plan --lost Tenant-1.1").stderr == stderr
   })
 }
 

@@ -7,7 +7,10 @@ import ./recutting
 import ./replacing { Proposal, Replacement }
 import ./reserving
 
-pub data NoReplacement { name: Text }
+pub data NoReplacement {
+  name: Text,
+  way_out: Text?,  // a lost door's master, if a rekey of its whole branch would work
+}
 
 // Why a lost key can't have the cuts that were chosen for it.
 pub type Objection =
@@ -21,10 +24,21 @@ pub fn rekey(edit plan: Plan, lost: Key, is_all_lost: Bool) -> List<Replacement>
   claim if fails { plan == old plan }
   claim if succeeds { replacing.is_rekey(old plan, plan, lost, result) }
 
-  proposal = propose(plan, lost, is_all_lost) else fail NoReplacement { name: lost.name }
+  proposal = propose(plan, lost, is_all_lost)
+    else fail NoReplacement { name: lost.name, way_out: way_out(plan, lost) }
+
   rekeyed = proposal.applied_to(plan) catch _ { panic("the search proposed an unsafe rekey") }
   plan = rekeyed.plan
   rekeyed.list
+}
+
+fn way_out(plan: Plan, lost: Key) -> Text? {
+  if lost.is_master() { return none }
+  master = try plan.master_of(lost)
+
+  // An issued door may have a master that's only reserved, and so can't be rekeyed.
+  if master.is_reserved or propose(plan, master, is_all_lost: true) is none { return none }
+  master.name
 }
 
 // Whether `now` is what a key's cuts become when the lost key gets `chosen`.
