@@ -459,6 +459,33 @@ test "one command finds the room that tenants who sign one at a time would" with
   })
 }
 
+const seven_cuts = """
+  cuts 7
+  depths 0-9
+  max-step 7
+  min-difference 1
+  master Building 3526415
+  floor Floor-1 5726415 under Building shares 1 2
+
+  """
+
+test "an empty floor has room, though its first branches are all too small" with scenarios {
+  expected = """
+    Tenant    Under    Shares
+    Tenant-1  Floor-1  57*1000
+    Tenant-2  Floor-1  57*1001
+    Tenant-3  Floor-1  57*1002
+
+    The plan has room for 3 tenants, each with a master and 8 door keys.
+
+    """
+  with_plan(seven_cuts, () => {
+    command = "reserve plan --keys 8 --shares 4,5,6,7"
+    expect run_command("{command} --tenants 20 --dry-run").exit_code == 0
+    expect run_command("{command} --tenants 3") == CommandResult { stdout: expected }
+  })
+}
+
 const mixed_floors = """
   cuts 6
   depths 0-9
