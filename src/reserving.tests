@@ -3,6 +3,7 @@ import ./issuing
 import ./random_plans { random_let_floors, random_model, random_separate_floors }
 import ./model { Model, ModelKey }
 import ./plan_file
+import ./rekeying
 
 type Few = Int where 0 <= it <= 3
 
@@ -293,6 +294,56 @@ test "a branch that's too small is only tried once" {
   request = Request { floors: plan.keys, tenants: 1, doors: 160, positions: [0], name: "Big" }
   expect reserve(edit plan, request)[0].cuts[0] == 3
 }
+
+type Run = Int where 0 <= it <= 10_000
+
+// Tenants here share all but the first cut. The step leaves the 10,000 branches that start with
+// *-0 one door short of ten, and other masters hold all but `small` of those.
+fn floor_with_small_branches(small: Run) -> Text {
+  var text = "cuts 6\ndepths 0-10\nmax-step 9\nmin-difference 1\nfloor F 5-10-10-10-10-10\n"
+  var held = 10_000 - small, prefix = "5-0", shares = "2"
+  for at in 3..=6 {
+    block = 10.pow(6 - at)
+    shares.add(" {at}")
+    for depth in 0..held / block {
+      text.add(
+        "master M{at}-{depth} {prefix}-{depth}{"-1".repeat(6 - at)} under F shares {shares}\n"
+      )
+    }
+
+    prefix.add("-{held / block}")
+    held %= block
+  }
+
+  text
+}
+
+// Both reserve and step 2 of a rekey have to reach the first good branch, unless it's too far.
+fn expect_search_past(small: Run) {
+  var text = floor_with_small_branches(small) + "tenant T 5-9-9-9-9-9 under F shares 2 3 4 5 6\n"
+  for depth in [0, 1, 2, 3, 4, 6, 7, 8, 9, 10] {
+    text.add("door T.{depth} {depth}-9-9-9-9-9 under T\n")
+  }
+
+  before = plan_file.parse(text)
+  first_good: Cuts = [5, 1, 0, 0, 0, 0]
+  positions: List<Size> = [1, 2, 3, 4, 5]
+  request = Request { floors: copy before.keys[..1], tenants: 1, doors: 10, positions, name: "K" }
+
+  var plan = copy before
+  tenants = reserve(edit plan, request) catch _ { [] }
+  expect tenants.map(tenant => tenant.cuts) == if small < 10_000 { [first_good] } else { [] }
+
+  plan = copy before
+  list = rekeying.rekey(edit plan, before.find("T") else panic("T is gone"), is_all_lost: true)
+  expect (list[0].now.cuts == first_good) == (small < 10_000)
+}
+
+test "a search goes on past any run of fewer than 10,000 small branches" (small: Run) {
+  expect_search_past(small)
+}
+
+test "it gives up just at 10,000" { expect_search_past(each(9_999, 10_000)) }
 
 fn three_floors(difference: Str) -> Plan {
   plan_file.parse("""
