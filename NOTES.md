@@ -54,8 +54,7 @@ None.
 - `reserve` gives a tenant a whole floor only if `--shares` asks for that.
 - The tenants of one `reserve` may get branches of different sizes and positions, even on one floor.
 - A floor only follows the masters that were in the plan when the `reserve` began.
-- `reserve` gives up on a layout on a floor after 200 branches in a row were too small. When it
-  fails, it says that the tenants can't fit only if there are too few candidates.
+- When `reserve` fails, it says that the tenants can't fit only if there are too few candidates.
 - A repeated option takes its last value, apart from `--under`, `--lost` and `--to`.
 - Issuing under a reserved master issues that master too, and any reserved master above it. A rekey
   doesn't.

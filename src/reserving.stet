@@ -211,7 +211,7 @@ fn Floor.next_branch(edit self, plan: Plan, request: Request) -> (Key, List<Cuts
 
 // A long key has too many branches to try them all. After this many in a row have been too small,
 // the rest of that layout are taken to be the same.
-const patience = 200
+const patience = 10_000
 
 // Looks only among the branches of the layout that's being searched.
 fn Floor.find_branch(edit self, plan: Plan, request: Request) -> (Key, List<Cuts>)? {
