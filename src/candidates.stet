@@ -69,6 +69,16 @@ pub fn more_doors(plan: Plan, master: Key, take doors: List<Cuts>, count: Size) 
   doors
 }
 
+// No branch that shares the same positions as `master` could hold more doors, in any plan.
+//
+// Cuts that differ enough lie in different bands of `min_gap` depths. So the branch's keys, its
+// master too, would all still have different bands without `min_differing - 1` of their free cuts.
+pub fn most_doors(rules: Rules, master: Key) -> Int {
+  bands = (rules.deepest - rules.shallowest) / rules.min_gap + 1
+  free = master.shares.count(is_shared => not is_shared)
+  bands.pow(max(free - (rules.min_differing - 1), 0)) - 1
+}
+
 // For a new master that will share these positions. Its branch has to hold nobody else's key.
 pub fn for_master(plan: Plan, parent: Key, positions: [Size]) -> Candidates {
   shares = List.filled_by(parent.cuts.size, at => parent.shares[at] or positions.has(at))

@@ -1,5 +1,5 @@
 import ./model { ModelKey }
-import ./random_plans { random_model }
+import ./random_plans { filled, random_model }
 import ./plan_file
 
 test "the count is what the model gets by trying every row" (seed: Int) {
@@ -40,4 +40,24 @@ test "the search for a master can reach every one that the model permits, and no
   })
 
   expect reached == Set.of(permitted)
+}
+
+test "no branch holds more doors than its layout is said to allow" (seed: Int) {
+  plan = plan_file.parse(filled(random_model(seed), period: 2).text())
+  for master in plan.keys.filter(key => key.is_master()) {
+    expect plan.keys.count(key => master.is_above(key)) <= most_doors(plan.rules, master)
+  }
+}
+
+test "that limit follows the minimum difference, and can be reached" {
+  (difference, most) = each(("1", 80), ("2", 8), ("3", 0), ("1 by 2", 24), ("2 by 4", 2))
+  plan = plan_file.parse("""
+    cuts 3
+    depths 1-9
+    max-step 8
+    min-difference {difference}
+    master A 111 shares 1
+    """)
+  expect most_doors(plan.rules, plan.keys[0]) == most
+  expect difference != "2" or more_doors(plan, plan.keys[0], [], 99).size == most
 }

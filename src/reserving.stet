@@ -224,6 +224,8 @@ fn Floor.find_branch(edit self, plan: Plan, request: Request) -> (Key, List<Cuts
   for _ in 0..patience {
     cuts = try @search.next()
     tenant = Key(request.name, :tenant, cuts, @master, @layouts[@current], is_reserved: true)
+    if request.doors > candidates.most_doors(plan.rules, tenant) { return none }
+
     doors = candidates.more_doors(plan, tenant, [], request.doors)
     if doors.size == request.doors { return (tenant, doors) }
     @search.avoid_branch(tenant)
