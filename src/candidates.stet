@@ -20,9 +20,8 @@ pub fn accepted_by(key: Key, at: Size) -> Depths {
   depths
 }
 
-// `master` needn't be in the plan yet, but the masters above it have to be.
-fn Candidates.new(plan: Plan, master: Key, shares: [Bool]) -> Candidates {
-  rules = plan.rules
+// Avoids no key but `master`, which needn't be in the plan yet.
+fn Candidates.new(rules: Rules, master: Key, shares: [Bool]) -> Candidates {
   allowed = List.filled_by(rules.cut_count, at => {
     if master.shares[at] { only(master.cuts[at]) } else { between(rules.shallowest, rules.deepest) }
   })
@@ -36,17 +35,18 @@ fn Candidates.new(plan: Plan, master: Key, shares: [Bool]) -> Candidates {
   }
 
   candidates.avoid(master)
-  for key in plan.keys { candidates.avoid(key) }
-  for cuts in plan.retired {
-    candidates.avoid_resembling(cuts)
-    candidates.avoid_being_opened_by(cuts)
-  }
-
   candidates
 }
 
 pub fn for_door(plan: Plan, master: Key) -> Candidates {
-  var candidates = Candidates(plan, master, List.filled(master.cuts.size, true))
+  var candidates = for_door_alone(plan.rules, master)
+  candidates.avoid_all(plan)
+  candidates
+}
+
+// The caller has yet to avoid the plan's keys, even the masters above this one.
+pub fn for_door_alone(rules: Rules, master: Key) -> Candidates {
+  var candidates = Candidates(rules, master, List.filled(master.cuts.size, true))
 
   // A key with a master's cut in a free position would open every door that matches it in the
   // others, so it uses up many candidates. Such keys come last.
@@ -60,9 +60,21 @@ pub fn more_doors(plan: Plan, master: Key, take doors: List<Cuts>, count: Size) 
 
   var search = for_door(plan, master)
   for cuts in doors { search.avoid(Key(master.name, :door, cuts, master)) }
+  search.add_doors(master, doors, count)
+}
+
+// Adds to these doors, which the search has to avoid already.
+pub fn Candidates.add_doors(
+  edit self,
+  master: Key,
+  take doors: List<Cuts>,
+  count: Size,
+) -> List<Cuts> {
+  claim result.size <= max(count, (old doors).size)
+
   while doors.size < count {
-    cuts = search.next() else break
-    search.avoid(Key(master.name, :door, cuts, master))
+    cuts = @next() else break
+    @avoid(Key(master.name, :door, cuts, master))
     doors.push(cuts)
   }
 
@@ -82,7 +94,8 @@ pub fn most_doors(rules: Rules, master: Key) -> Int {
 // For a new master that will share these positions. Its branch has to hold nobody else's key.
 pub fn for_master(plan: Plan, parent: Key, positions: [Size]) -> Candidates {
   shares = List.filled_by(parent.cuts.size, at => parent.shares[at] or positions.has(at))
-  var candidates = Candidates(plan, parent, shares)
+  var candidates = Candidates(plan.rules, parent, shares)
+  candidates.avoid_all(plan)
 
   // It's best to keep the parent's cuts in the doors' own positions, since any other cut there is
   // one more pin in every lock, and one less depth for the doors.
@@ -105,7 +118,13 @@ fn Candidates.search(edit self, preferred: [List<Depths>]) {
   @passes.push_back(List.filled(@pinned.size, any_depth))
 }
 
-// Rules out whatever would conflict with this key.
+fn Candidates.avoid_all(edit self, plan: Plan) {
+  for key in plan.keys { @avoid(key) }
+  for cuts in plan.retired { @avoid_retired(cuts) }
+}
+
+// Rules out whatever would conflict with this key. fitting.stet has to know of each kind of zone,
+// since it leaves out the keys whose zones all miss a branch.
 pub fn Candidates.avoid(edit self, key: Key) {
   @avoid_resembling(key.cuts)
   @space.exclude(0, at => accepted_by(key, at))
@@ -113,6 +132,11 @@ pub fn Candidates.avoid(edit self, key: Key) {
     @avoid_being_opened_by(key.cuts)
     @avoid_branch(key)
   }
+}
+
+pub fn Candidates.avoid_retired(edit self, cuts: [Depth]) {
+  @avoid_resembling(cuts)
+  @avoid_being_opened_by(cuts)
 }
 
 fn Candidates.avoid_resembling(edit self, cuts: [Depth]) {

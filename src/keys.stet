@@ -30,6 +30,10 @@ pub fn Key.is_master(self) -> Bool { @kind != :door }
 
 pub spec fn Key.as_issued(self) -> Key { Key { ..self, is_reserved: false } }
 
+pub fn Key.positions_where(self, is_shared: Bool) -> List<Size> {
+  List.filled_by(@shares.size, at => Size(at)).filter(at => @shares[at] == is_shared)
+}
+
 // The keys of a plan all differ, so their cuts identify them.
 pub fn Key.is_above(self, other: Key) -> Bool { other.masters.has(@cuts) }
 

@@ -2,6 +2,7 @@
 // plan, since keys that are issued later next door could otherwise use up the branch's room.
 import ./candidates
 import ./cutting { Cuts }
+import ./fitting { Fitter }
 import ./keys { Key, Name }
 import ./naming { Namer }
 import ./plan { Plan }
@@ -72,7 +73,7 @@ pub fn reserve(edit plan: Plan, request: Request) -> List<Key> {
 // The cuts of the master and the doors that `reserve` would give one tenant on this floor, if it
 // shared the same positions as `like`. With nobody placed, a second round would find no more.
 pub fn branch_like(plan: Plan, floor: Key, like: Key, doors: Size) -> (Cuts, List<Cuts>)? {
-  positions = positions_where(like, is_shared: true)
+  positions = like.positions_where(is_shared: true)
   request = Request { floors: [floor], tenants: 1, doors, positions, name: like.name }
   var search = try Floor(plan, request, floor)
   (tenant, door_cuts) = try search.find_branch(plan, request)
@@ -82,10 +83,6 @@ pub fn branch_like(plan: Plan, floor: Key, like: Key, doors: Size) -> (Cuts, Lis
 // The positions that a tenant's master shares, besides those of its floor.
 type Layout = List<Size>
 
-fn positions_where(key: Key, is_shared: Bool) -> Layout {
-  List.filled_by(key.shares.size, at => Size(at)).filter(at => key.shares[at] == is_shared)
-}
-
 // The layouts that a floor gives out, in order. Its small branches come first, because they leave
 // the most room for later, and none is the whole floor. A master that shares other positions may
 // cut across all of those, so the layout of each master on the floor follows.
@@ -94,11 +91,11 @@ fn Request.layouts_for(self, plan: Plan, floor: Key) -> List<Layout> {
 
   if @positions is some(positions) { return [positions] }
 
-  free = positions_where(floor, is_shared: false)
+  free = floor.positions_where(is_shared: false)
   var layouts = List<Layout>()
   for size in reverse 1..free.size { layouts.push(copy free[..size]) }
   masters = plan.keys.filter(key => key.is_master() and floor.is_directly_above(key))
-  layouts + masters.map(master => positions_where(master, is_shared: true))
+  layouts + masters.map(master => master.positions_where(is_shared: true))
 }
 
 // A floor, and the search for its branches of one layout.
@@ -221,13 +218,13 @@ fn Floor.find_branch(edit self, plan: Plan, request: Request) -> (Key, List<Cuts
     request.is_met_by(tenant) and doors.size == request.doors
   }
 
+  var fitter = Fitter(plan)
   for _ in 0..patience {
     cuts = try @search.next()
     tenant = Key(request.name, :tenant, cuts, @master, @layouts[@current], is_reserved: true)
     if request.doors > candidates.most_doors(plan.rules, tenant) { return none }
 
-    doors = candidates.more_doors(plan, tenant, [], request.doors)
-    if doors.size == request.doors { return (tenant, doors) }
+    if fitter.doors_for(tenant, request.doors) is some(doors) { return (tenant, doors) }
     @search.avoid_branch(tenant)
   }
 
