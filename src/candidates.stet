@@ -3,7 +3,7 @@
 import ./cutting { Cuts, Depth, Rules }
 import ./keys { Key }
 import ./plan { Plan }
-import ./space { Depths, Space, any_depth, between, only, within }
+import ./space { Depths, Exclusions, Space, any_depth, between, only, within }
 
 pub type Candidates {
   rules: Rules,
@@ -159,6 +159,8 @@ pub fn Candidates.avoid_branch(edit self, key: Key) {
     any_depth
   })
 }
+
+pub fn Candidates.exclusions(self) -> Exclusions { @space.exclusions() }
 
 pub fn Candidates.count(self) -> Int { @space.count() }
 

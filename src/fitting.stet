@@ -5,32 +5,42 @@ import ./candidates { accepted_by }
 import ./cutting { Cuts, Depth, Rules }
 import ./keys { Key }
 import ./plan { Plan }
-import ./space { only }
+import ./space { Depths, Exclusions, between, only, within }
 
 // The keys that may rule out a door in a branch, by their places in the plan's lists.
 data Neighbors { keys: List<Size>, retired: List<Size> }
+
+// All that decides which free cuts a branch's doors get. Most branches of a layout have one of a
+// few shapes, and filling a large one is slow.
+data Shape { exclusions: Exclusions, free: List<FreePosition> }
+data FreePosition { cuttable: Depths, pinned: Depths }
+
+// Forgetting shapes only costs time.
+const max_shapes = 256
 
 // Each shared cut of a branch narrows down its neighbors. Branches come in order, so most begin
 // with the same cuts as the one before, and only the last few have to be gone through again.
 pub type Fitter {
   plan: read Plan,
+  pub readonly count: Size,        // how many doors each tenant needs
   path: List<(Size, Depth)> = [],  // the last branch's shared positions, with its cuts there
   neighbors: List<Neighbors>,      // going by none of the path, then its first step, and so on
+  too_small: Set<Shape> = Set(),
 }
 
-pub fn Fitter.new(plan: Plan) -> Fitter {
+pub fn Fitter.new(plan: Plan, count: Size) -> Fitter {
   everyone = Neighbors {
     keys: List.filled_by(plan.keys.size, at => Size(at)),
     retired: List.filled_by(plan.retired.size, at => Size(at)),
   }
 
-  Fitter { plan, neighbors: [everyone] }
+  Fitter { plan, neighbors: [everyone], count }
 }
 
 // Returns none if the branch is too small. The tenants have to come from one `for_master` search,
 // so they share the same positions, and their branches are clear of everyone else's.
-pub fn Fitter.doors_for(edit self, tenant: Key, count: Size) -> List<Cuts>? {
-  claim if result is some(doors) { doors.size == count }
+pub fn Fitter.doors_for(edit self, tenant: Key) -> List<Cuts>? {
+  claim if result is some(doors) { doors.size == @count }
 
   @move_to(tenant)
   neighbors = @neighbors[@path.size]
@@ -38,8 +48,28 @@ pub fn Fitter.doors_for(edit self, tenant: Key, count: Size) -> List<Cuts>? {
   for at in neighbors.keys { search.avoid(@plan.keys[at]) }
   for at in neighbors.retired { search.avoid_retired(@plan.retired[at]) }
 
-  doors = search.add_doors(tenant, [], count)
-  if doors.size == count { doors } else { none }
+  shape = Shape { exclusions: search.exclusions(), free: free_positions(@plan.rules, tenant) }
+  if @too_small.has(shape) { return none }
+
+  doors = search.add_doors(tenant, [], @count)
+  if doors.size == @count { return doors }
+
+  if @too_small.size == max_shapes { @too_small.clear() }
+  _ = @too_small.add(shape)
+  none
+}
+
+fn free_positions(rules: Rules, tenant: Key) -> List<FreePosition> {
+  tenant.positions_where(is_shared: false).map(at => {
+    var cuttable = between(rules.shallowest, rules.deepest)
+    for beside in [at - 1, at + 1] {
+      if tenant.shares.get(beside) == true {
+        cuttable &= within(rules.max_step, tenant.cuts[beside])
+      }
+    }
+
+    FreePosition { cuttable, pinned: accepted_by(tenant, at) }
+  })
 }
 
 fn Fitter.move_to(edit self, tenant: Key) {

@@ -17,10 +17,10 @@ fn expect_same_doors(model: Model, seed: Int) {
 
     sample = rng.choice(tenants) else continue
     count = candidates.more_doors(plan, sample, [], 30).size + rng.below(2)
-    var fitter = Fitter(plan)
+    var fitter = Fitter(plan, count)
     for tenant in tenants {
       doors = candidates.more_doors(plan, tenant, [], count)
-      expect fitter.doors_for(tenant, count) == if doors.size == count { doors } else { none }
+      expect fitter.doors_for(tenant) == if doors.size == count { doors } else { none }
     }
   }
 }

@@ -218,13 +218,13 @@ fn Floor.find_branch(edit self, plan: Plan, request: Request) -> (Key, List<Cuts
     request.is_met_by(tenant) and doors.size == request.doors
   }
 
-  var fitter = Fitter(plan)
+  var fitter = Fitter(plan, request.doors)
   for _ in 0..patience {
     cuts = try @search.next()
     tenant = Key(request.name, :tenant, cuts, @master, @layouts[@current], is_reserved: true)
     if request.doors > candidates.most_doors(plan.rules, tenant) { return none }
 
-    if fitter.doors_for(tenant, request.doors) is some(doors) { return (tenant, doors) }
+    if fitter.doors_for(tenant) is some(doors) { return (tenant, doors) }
     @search.avoid_branch(tenant)
   }
 

@@ -77,6 +77,11 @@ pub fn Space.exclude(edit self, radius: Size, depths_at: fn(Size) -> Depths) {
   @carry_along(zone)
 }
 
+// What a space rules out. Nothing here tells which depth a position has, if it only allows one.
+pub type Exclusions { cells: List<Cell>, zones: List<Threat> }
+
+pub fn Space.exclusions(self) -> Exclusions { Exclusions { cells: @cells, zones: @zones } }
+
 fn Space.start(self) -> State? {
   if @is_all_excluded { none } else { State { at: 0, reach: any_depth, threats: @zones } }
 }
