@@ -486,6 +486,41 @@ test "an empty floor has room, though its first branches are all too small" with
   })
 }
 
+const close_floors = """
+  cuts 6
+  depths 0-9
+  max-step 7
+  min-difference 3
+  master B 311763
+  floor F1 424533 under B shares 1 2
+  floor F2 415852 under B shares 1 2
+
+  """
+
+test "a floor that was full gets another try once its neighbor has filled" with scenarios {
+  expected = """
+    Tenant    Under  Shares
+    Tenant-1  F1     422***
+    Tenant-2  F2     412***
+    Tenant-3  F1     423***
+    Tenant-4  F2     413***
+    Tenant-5  F1     425***
+    Tenant-6  F1     426***
+    Tenant-7  F2     416***
+    Tenant-8  F2     418***
+    Tenant-9  F2     417***
+
+    The plan has room for 9 tenants, each with a master and 8 door keys.
+
+    """
+  with_plan(close_floors, () => {
+    expect run_command("reserve plan --tenants 9 --keys 8") == CommandResult { stdout: expected }
+
+    more = run_command("reserve plan --tenants 1 --keys 8")
+    expect more.exit_code == 1 and more.stdout == "" and more.stderr.contains("found room for 0")
+  })
+}
+
 const mixed_floors = """
   cuts 6
   depths 0-9
