@@ -1,6 +1,7 @@
 // Draws plans of every shape that a file can hold, but small enough to try each row of cuts.
 import random { Rng }
 import ./model { Model, ModelKey, opens }
+import ./plan_file
 
 // Each number of cuts, with the most depths that keep it to about 1,000 rows. Those that make the
 // richest trees are listed twice.
@@ -162,6 +163,51 @@ pub fn random_let_floors(seed: Int) -> Model {
   }
 
   model
+}
+
+// A building whose floors share their first cut, so that each one's keys get in the others' way.
+// A floor may have tenants of any layout. There are too many rows for the model to try, so it's the
+// program that says which keys fit.
+pub fn random_close_floors(seed: Int) -> Model {
+  var rng = random.new(seed)
+  var model = Model {
+    cut_count: 6,
+    shallowest: 0,
+    deepest: rng.between(5, 7),
+    max_step: rng.between(4, 6),
+    min_differing: rng.between(2, 3),
+    min_gap: 1,
+  }
+
+  top = finish_cuts(edit rng, model, [3], model.max_step)
+  model.keys.push(ModelKey { name: "Building", cuts: top, parent: none, kind: "master" })
+  for name in ["F1", "F2", "F3"] {
+    cuts = finish_cuts(edit rng, model, [1], model.max_step)
+    add_if_read(edit model, ModelKey {
+      name,
+      cuts,
+      parent: "Building",
+      kind: "floor",
+      shares: [1, 2],
+    })
+
+    for number in 0..rng.below(4) {
+      add_if_read(edit model, ModelKey {
+        name: "{name}-{number}",
+        cuts: finish_cuts(edit rng, model, copy cuts[..2], model.max_step),
+        parent: name,
+        kind: "tenant",
+        shares: [1, 2] + [3, 4, 5, 6].filter(_ => rng.chance(0.5)),
+      })
+    }
+  }
+
+  model
+}
+
+fn add_if_read(edit model: Model, key: ModelKey) {
+  model.keys.push(key)
+  _ = plan_file.parse(model.text()) catch _ { _ = model.keys.pop() }
 }
 
 // Gives each master doors until it has no more room. One in every `period` is reserved.

@@ -1,6 +1,8 @@
 import random
 import ./issuing
-import ./random_plans { random_let_floors, random_model, random_separate_floors }
+import ./random_plans {
+  random_close_floors, random_let_floors, random_model, random_separate_floors,
+}
 import ./model { Model, ModelKey }
 import ./plan_file
 import ./rekeying
@@ -108,9 +110,9 @@ test "a floor only falls behind the others once it has all that it could hold al
   }
 }
 
-// Reserves as many tenants as a refusal says there's room for on this floor.
-fn fill(edit plan: Plan, floor: Key, doors: Size, positions: List<Size>?) -> List<Key> {
-  var request = Request { floors: [floor], tenants: 9999, doors, positions, name: "K" }
+// Reserves as many tenants as a refusal says there's room for on these floors.
+fn fill(edit plan: Plan, floors: [Key], doors: Size, positions: List<Size>?) -> List<Key> {
+  var request = Request { floors, tenants: 9999, doors, positions, name: "K" }
   found = reserve(edit plan, request).size catch e { e.found }
   request.tenants = TenantCount.of(found) else return []
   reserve(edit plan, request)
@@ -131,7 +133,7 @@ test "a floor isn't full while a master would fit that's laid out like one that'
   (start, before, floors) = drawn_floors(seed, is_let)
   for floor in floors {
     var model = copy start, plan = copy before
-    for tenant in fill(edit plan, floor, 0, none) { model.expect_to_add(tenant, floor.name) }
+    for tenant in fill(edit plan, [floor], 0, none) { model.expect_to_add(tenant, floor.name) }
     for neighbor in start.masters_under(floor.name) {
       expect not model.every_row()
         .any(cuts => { model.permits(ModelKey { ..neighbor, name: "new", cuts }) })
@@ -147,11 +149,25 @@ test "a floor that one command has filled has no room for the next" (seed: Int) 
     for positions in choices {
       for doors in 1..=3 {
         var plan = copy before
-        _ = fill(edit plan, floor, doors, positions)
-        expect fill(edit plan, floor, doors, positions).is_empty()
+        _ = fill(edit plan, [floor], doors, positions)
+        expect fill(edit plan, [floor], doors, positions).is_empty()
       }
     }
   }
+}
+
+test "nor has a building, even if its floors get in each other's way" (
+  seed: Int,
+  is_close: Bool,
+  doors: DoorCount,
+  position: Few?,
+) {
+  model = if is_close { random_close_floors(seed) } else { random_model(seed) }
+  var plan = plan_file.parse(model.text())
+  floors = plan.keys.filter(key => if is_close { key.kind == :floor } else { key.is_master() })
+  positions = position.map(at => List.filled(1, Size((2 + at) % model.cut_count)))
+  _ = fill(edit plan, floors, doors, positions)
+  expect fill(edit plan, floors, doors, positions).is_empty()
 }
 
 // The positions that README.md says a floor tries, in order, counted from 0.
@@ -193,7 +209,7 @@ test "a floor gives out what a search of each layout in turn finds, until a roun
     }
 
     var plan = copy before, model = copy start
-    _ = fill(edit plan, floor, doors, none)
+    _ = fill(edit plan, [floor], doors, none)
     expect plan.keys == expected.keys
 
     added = plan.keys[before.keys.size..]
