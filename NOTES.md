@@ -28,6 +28,8 @@ None.
     above hold for those cuts too.
 16. Every printed lock that accepts the lowest depth in every position gets a warning, and no other
     does.
+17. If `reserve` finds room for only some tenants, that many can be reserved, and then the same
+    options find room for no more.
 
 ## Other rules
 - The difference between two keys is a number of cuts that each differ by enough depths. A sum of
@@ -53,7 +55,8 @@ None.
   retired key, and so may a branch that a rekey has shifted.
 - `reserve` gives a tenant a whole floor only if `--shares` asks for that.
 - The tenants of one `reserve` may get branches of different sizes and positions, even on one floor.
-- A floor only follows the masters that were in the plan when the `reserve` began.
+- A floor only follows the masters that were in the plan when the `reserve` began, or last
+  started afresh.
 - When `reserve` fails, it says that the tenants can't fit only if there are too few candidates.
 - A repeated option takes its last value, apart from `--under`, `--lost` and `--to`.
 - Issuing under a reserved master issues that master too, and any reserved master above it. A rekey

@@ -126,20 +126,34 @@ fn Floor.new(plan: Plan, request: Request, master: Key) -> Floor? {
   }
 }
 
+fn fresh_floors(plan: Plan, request: Request) -> List<Floor> {
+  claim every floor in result { floor.is_from(request) }
+
+  var floors = List<Floor>()
+  for master in request.floors { floors.push(Floor(plan, request, master) else continue) }
+  floors
+}
+
 // Each tenant goes to the first floor with the fewest tenants, of those that aren't full. Returns
 // the tenants that were placed.
 fn place_tenants(edit plan: Plan, request: Request) -> List<Key> {
   claim request.is_recorded(result, old plan, plan)
 
-  var open = List<Floor>()
-  for master in request.floors { open.push(Floor(plan, request, master) else continue) }
-
+  var open = fresh_floors(plan, request), placed_at_start = 0
   var tenants = List<Key>(), namer = Namer(plan)
   while tenants.size < request.tenants {
     invariant every floor in open { floor.is_from(request) }
     invariant request.is_recorded(tenants, old plan, plan)
 
-    turn = open.find_min_by(floor => floor.tenant_count) else break
+    turn = open.find_min_by(floor => floor.tenant_count) else {
+      // A floor that was full may have room now, since its neighbors' new keys change which masters
+      // its branches get. So stop only when a new command would place nobody.
+      if tenants.size == placed_at_start { break }
+      open = fresh_floors(plan, request)
+      placed_at_start = tenants.size
+      continue
+    }
+
     (found, doors) = open[turn].next_branch(plan, request) else {
       _ = open.remove(turn)
       continue
