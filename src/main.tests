@@ -521,6 +521,46 @@ test "a floor that was full gets another try once its neighbor has filled" with 
   })
 }
 
+const crossed_floor = """
+  cuts 6
+  depths 0-9
+  max-step 7
+  min-difference 2
+  master B 258576
+  floor F 667881 under B shares 1 2
+  tenant T 663247 under F shares 3 6
+
+  """
+
+test "a floor only follows its tenant's layout once its own have no more" with scenarios {
+  expected = """
+    Tenant     Under  Shares
+    Tenant-1   F      6601**
+    Tenant-2   F      6612**
+    Tenant-3   F      6623**
+    Tenant-4   F      6644**
+    Tenant-5   F      6656**
+    Tenant-6   F      6667**
+    Tenant-7   F      6602**
+    Tenant-8   F      669***
+    Tenant-9   F      667***
+    Tenant-10  F      668***
+    Tenant-11  F      6603**
+    Tenant-12  F      6613**
+    Tenant-13  F      6614**
+    Tenant-14  F      6616**
+    Tenant-15  F      6643**
+    Tenant-16  F      663**2
+
+    The plan has room for 16 tenants, each with a master and 8 door keys.
+
+    """
+  with_plan(crossed_floor, () => {
+    expect run_command("reserve plan --tenants 17 --keys 8").stderr.contains("found room for 16 ")
+    expect run_command("reserve plan --tenants 16 --keys 8") == CommandResult { stdout: expected }
+  })
+}
+
 const mixed_floors = """
   cuts 6
   depths 0-9
