@@ -170,50 +170,86 @@ test "nor has a building, even if its floors get in each other's way" (
   expect fill(edit plan, floors, doors, positions).is_empty()
 }
 
-// The positions that README.md says a floor tries, in order, counted from 0.
-fn layouts_for(model: Model, floor: Key) -> List<List<Size>> {
+// A floor's own layouts, in the order that README.md gives, with positions counted from 0.
+fn own_layouts(model: Model, floor: Key) -> List<List<Size>> {
   free = List.filled_by(model.cut_count, at => Size(at)).filter(at => not floor.shares[at])
   var layouts = List<List<Size>>()
   for size in reverse 1..free.size { layouts.push(copy free[..size]) }
-  layouts + model.masters_under(floor.name).map(key => key.shares.map(at => Size(at - 1)))
+  layouts
 }
 
-// Reserves what one search for these positions finds, and returns whether that was anything.
-fn search_once(edit plan: Plan, master: Key, doors: Size, positions: List<Size>) -> Bool {
+fn followed_layouts(model: Model, floor: Key) -> List<List<Size>> {
+  model.masters_under(floor.name).map(key => key.shares.map(at => Size(at - 1)))
+}
+
+// Reserves what one search for these positions finds.
+fn search_once(edit plan: Plan, master: Key, doors: Size, positions: List<Size>) {
   request = Request { floors: [master], tenants: 1, doors, positions, name: "K" }
   var floor = Floor(plan, request, master) else panic("the positions were named")
-  var namer = Namer(plan), has_found = false
+  var namer = Namer(plan)
   while floor.find_branch(plan, request) is some((found, door_cuts)) {
     first_new = plan.keys.size
     add_branch(edit plan, edit namer, Key { ..found, name: namer.tenant("K") }, door_cuts)
     for key in plan.keys[first_new..] { floor.search.avoid(key) }
-    has_found = true
   }
-
-  has_found
 }
 
-test "a floor gives out what a search of each layout in turn finds, until a round finds nothing" (
+// Searches each layout in turn, and returns whether that found anything.
+fn search_round(edit plan: Plan, floor: Key, doors: Size, layouts: [List<Size>]) -> Bool {
+  size_before = plan.keys.size
+  for positions in layouts { search_once(edit plan, floor, doors, positions) }
+  plan.keys.size > size_before
+}
+
+test "following its masters' layouts costs a floor none of the tenants that its own hold" (
+  seed: Int,
+  doors: DoorCount,
+) {
+  model = random_close_floors(seed)
+  before = plan_file.parse(model.text())
+  for floor in before.keys.filter(key => key.kind == :floor) {
+    var unfollowed = copy before, plan = copy before
+    while search_round(edit unfollowed, floor, doors, own_layouts(model, floor)) {}
+    _ = fill(edit plan, [floor], doors, none)
+    expect plan.keys.first_items(unfollowed.keys.size) == unfollowed.keys
+  }
+}
+
+// Fills the floor, and fails the test unless its tenants come in the order that README.md gives.
+fn filled_in_order(model: Model, before: Plan, floor: Key, doors: Size) -> Plan {
+  var expected = copy before, plan = copy before
+  loop {
+    while search_round(edit expected, floor, doors, own_layouts(model, floor)) {}
+    if not search_round(edit expected, floor, doors, followed_layouts(model, floor)) { break }
+  }
+
+  _ = fill(edit plan, [floor], doors, none)
+  expect plan.keys == expected.keys
+  plan
+}
+
+test "a floor goes round its own layouts until they have no more, then its masters', and again" (
   seed: Int,
   is_let: Bool,
   doors: Few,
 ) {
   (start, before, floors) = drawn_floors(seed, is_let)
   for floor in floors {
-    var expected = copy before, has_found = true
-    while has_found {
-      has_found = false
-      for positions in layouts_for(start, floor) {
-        if search_once(edit expected, floor, doors, positions) { has_found = true }
-      }
-    }
-
-    var plan = copy before, model = copy start
-    _ = fill(edit plan, [floor], doors, none)
-    expect plan.keys == expected.keys
-
+    var model = copy start
+    plan = filled_in_order(start, before, floor, doors)
     added = plan.keys[before.keys.size..]
     for key in added { model.expect_to_add(key, plan.master_of(key)?.name else "") }
+  }
+}
+
+test "so does one with six cuts, where more branches are only too small at first" (
+  seed: Int,
+  doors: DoorCount,
+) {
+  model = random_close_floors(seed)
+  plan = plan_file.parse(model.text())
+  for floor in plan.keys.filter(key => key.kind == :floor) {
+    _ = filled_in_order(model, plan, floor, doors)
   }
 }
 
