@@ -1,7 +1,25 @@
 # Notes
 
 ## Open questions about the spec
-None.
+**Should rule 10 also hold when several floors are filled together?** With the order of layouts that
+was asked for, it holds for one floor alone. But a floor whose own layouts have no more may get room
+in them again from a neighbor's new keys, and by then a followed branch may have cut across it. On
+this plan, `reserve --tenants 22 --keys 8` finds room for 21, with 8 on F1. If no layout were
+followed, 33 would fit, with 14 on F1.
+
+    cuts 6
+    depths 0-9
+    max-step 7
+    min-difference 2
+    master B 876169
+    floor F1 392427 under B shares 1 2
+    tenant T 394392 under F1 shares 3 5
+    floor F2 367437 under B shares 1 2
+
+Of 3,000 random plans with two such close floors, following cost the floor itself tenants on 2, and
+its neighbor on about 140. It gained the building tenants on 1,303. It would cost none if no floor
+followed until every floor's own layouts were full, but then tenants would no longer go to the floor
+with the fewest. So the order is kept as it was asked for.
 
 ## Rules that must always hold
 1. No key opens a door outside its own group.
@@ -14,8 +32,8 @@ None.
    out without being recorded.
 8. Keys that `count` says fit together can all be issued, in any order. README.md gives the terms.
 9. `reserve` does all that was asked or nothing.
-10. A floor gives out its own layouts before it follows its masters', so following them never costs
-    it a tenant.
+10. A floor only follows its masters' layouts once a whole round of its own finds nothing, so
+    following them never costs it a tenant. See the open question for floors that are filled together.
 11. While every floor has room, tenants who need the same number of keys are spread alike, whether
     they're reserved in one command or one at a time.
 12. Once the locks in a rekey's list are repinned, no key that it retired opens any lock in the plan,

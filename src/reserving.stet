@@ -83,10 +83,9 @@ pub fn branch_like(plan: Plan, floor: Key, like: Key, doors: Size) -> (Cuts, Lis
 // The positions that a tenant's master shares, besides those of its floor.
 type Layout = List<Size>
 
-// The layouts that a floor gives out, in order. Its small branches come first, because they leave
-// the most room for later, and none is the whole floor. A master that shares other positions may
-// cut across all of those, so the layout of each master on the floor follows.
-fn Request.layouts_for(self, plan: Plan, floor: Key) -> List<Layout> {
+// The layouts that a floor gives out first, in order. Its small branches lead, because they leave
+// the most room for later, and none is the whole floor.
+fn Request.own_layouts(self, floor: Key) -> List<Layout> {
   claim if @positions is some(positions) { result == [positions] }
 
   if @positions is some(positions) { return [positions] }
@@ -94,8 +93,18 @@ fn Request.layouts_for(self, plan: Plan, floor: Key) -> List<Layout> {
   free = floor.positions_where(is_shared: false)
   var layouts = List<Layout>()
   for size in reverse 1..free.size { layouts.push(copy free[..size]) }
+  layouts
+}
+
+// A master that shares other positions may cut across all of a floor's own branches, so the floor
+// then follows the layout of each master on it.
+fn Request.followed_layouts(self, plan: Plan, floor: Key) -> List<Layout> {
+  claim if @positions is not none { result.is_empty() }
+
+  if @positions is not none { return [] }
+
   masters = plan.keys.filter(key => key.is_master() and floor.is_directly_above(key))
-  layouts + masters.map(master => master.positions_where(is_shared: true))
+  masters.map(master => master.positions_where(is_shared: true))
 }
 
 // A floor, and the search for its branches of one layout.
@@ -103,6 +112,7 @@ type Floor {
   master: Key,
   tenant_count: Size,  // directly under it, whether issued, reserved or just placed
   layouts: List<Layout>,
+  own_count: Size,    // how many of those are its own. The ones that it follows come after them.
   current: Size = 0,  // the layout that's being searched
   search: candidates.Candidates,
 }
@@ -117,12 +127,14 @@ fn Floor.new(plan: Plan, request: Request, master: Key) -> Floor? {
   proved require request.floors.has(master)
   claim if result is some(floor) { floor.is_from(request) }
 
-  layouts = request.layouts_for(plan, master)
+  own = request.own_layouts(master)
+  layouts = own + request.followed_layouts(plan, master)
   Floor {
     master,
     tenant_count: plan.keys.count(key => key.kind == :tenant and master.is_directly_above(key)),
     search: candidates.for_master(plan, master, try layouts.first()),
     layouts,
+    own_count: own.size,
   }
 }
 
@@ -207,17 +219,27 @@ fn Floor.next_branch(edit self, plan: Plan, request: Request) -> (Key, List<Cuts
 
   if @find_branch(plan, request) is some(branch) { return branch }
 
-  // After the last layout comes the first again, since a branch that was too small may get a better
-  // master once its neighbors are placed. So the floor is only full if a new command would say so.
   var tried = Set<Layout>()
-  for _ in 0..@layouts.size {
-    @current = (@current + 1) % @layouts.size
+  for next in @next_layouts() {
+    @current = next
     if not tried.add(@layouts[@current]) { continue }  // Many masters may have the same layout.
     @search = candidates.for_master(plan, @master, @layouts[@current])
     if @find_branch(plan, request) is some(branch) { return branch }
   }
 
   none
+}
+
+// Every layout, in the order to try them once the current one has no more. After the last comes the
+// first again, since a branch that was too small may get a better master once its neighbors are
+// placed. A followed layout's branch could cut across that room, so it has to wait until a whole
+// round of the floor's own has found nothing.
+fn Floor.next_layouts(self) -> List<Size> {
+  round = if @current < @own_count { @own_count } else { @layouts.size }
+  List.filled_by(
+    @layouts.size,
+    step => Size(if step < round { (@current + 1 + step) % round } else { step }),
+  )
 }
 
 // A long key has too many branches to try them all. After this many in a row have been too small,
