@@ -1,5 +1,8 @@
 # Reviews
 
+The owner has since ruled on the second review's bug, and on gaps 2, 9, 10, 11 and 12. README.md has
+what holds now. The other gaps stay as they are.
+
 ## 2027-01-09, after `rekey --to`
 
 **No bug found.**
