@@ -41,6 +41,28 @@ test "a retired key that still opens a door gets a warning" with scenarios {
   })
 }
 
+test "a retired key's warning doesn't stop a list, and a reserved door has no key to lose"
+    with scenarios {
+  expected = """
+    Key       Kind    Cuts    Master    Lock accepts
+    Building  master  352641  -         3 5 2 6 4 1
+    Floor-1   floor   572641  Building  3/5 5/7 2 6 4 1
+    Floor-2   floor   712641  Building  3/7 1/5 2 6 4 1
+    Floor-3   floor   132641  Building  1/3 3/5 2 6 4 1
+    Acme      tenant  574841  Floor-1   3/5 5/7 2/4 6/8 4 1
+    Acme.1    door    574863  Acme      3/5 5/7 2/4 6/8 4/6 1/3
+
+    """
+  warning = "keyroom: warning: the retired key 352663 opens the lock of Acme.1\n"
+  with_plan("{example_office}reserved door Acme.2 574810 under Acme\nretired 352663\n", () => {
+    expect run_command("list plan") == CommandResult { stdout: expected, stderr: warning }
+    expect run_command("rekey plan --lost Acme.2") == CommandResult {
+      exit_code: 2,
+      stderr: "{warning}keyroom: Acme.2 is only reserved, so it has no key to lose\n",
+    }
+  })
+}
+
 test "an issue that a retired key leaves no room for says so" with scenarios {
   with_plan("{small_office}retired 1514\n", () => {
     expect run_command("issue plan --under Acme --keys 1") == CommandResult {
@@ -117,6 +139,13 @@ test "a plan that can't be used is refused" with scenarios {
     expect run_command("list x") == refused("\"x\": no such file or folder")
     write_file("binary", [0xff])
     expect run_command("list binary") == refused("in the plan: the file isn't UTF-8")
+  })
+}
+
+test "count refuses a plan in which one door's key opens another" with scenarios {
+  with_plan("{example_office}door Acme.2 574861 under Acme\n", () => {
+    expect run_command("count plan")
+      == refused("line 15 of the plan: the key of Acme.2 would open the lock of Acme.1")
   })
 }
 
@@ -286,6 +315,32 @@ const count_legend = """
 
 const caution =
   "These figures aren't promised. For what each branch can be issued, count without --find.\n"
+
+const corner_shop = """
+  cuts 3
+  depths 1-4
+  max-step 2
+  min-difference 1
+  master House 232
+  tenant Shop 332 under House shares 1
+  reserved door Store 311 under Shop
+
+  """
+
+test "a count that stops early marks each branch that has more" with scenarios {
+  table = """
+    Branch  Shares  Issued  Reserved  Candidates  Compatible
+    House   ***          0         0          32          2+
+      Shop  3**          0         1          10          1+
+    Total                0         1          42          3+
+
+    """
+  more = "A + means that there are more. To look further, raise --find.\n"
+  with_plan(corner_shop, () => {
+    expect run_command("count plan --find 3")
+      == CommandResult { stdout: "{table}\n{count_legend}{more}" }
+  })
+}
 
 test "a count of more than 5,000 keys says that it isn't promised" with scenarios {
   table = """
@@ -561,6 +616,28 @@ test "a floor only follows its tenant's layout once its own have no more" with s
   })
 }
 
+const crossed_beside_neighbor = """
+  cuts 6
+  depths 0-9
+  max-step 7
+  min-difference 2
+  master B 876169
+  floor F1 392427 under B shares 1 2
+  tenant T 394392 under F1 shares 3 5
+  floor F2 367437 under B shares 1 2
+
+  """
+
+test "floors that are filled together may lose tenants by following, and a named layout fit more"
+    with scenarios {
+  with_plan(crossed_beside_neighbor, () => {
+    outcome = run_command("reserve plan --tenants 22 --keys 8")
+    expect outcome.exit_code == 1 and outcome.stdout == ""
+    expect outcome.stderr.contains("found room for 21 of the 22")
+    expect reserved_rows("--tenants 33 --shares 3,4").size == 33
+  })
+}
+
 const mixed_floors = """
   cuts 6
   depths 0-9
@@ -602,6 +679,39 @@ test "a tie goes to the master that --under names first" with scenarios {
 test "tenants get the name that's asked for, with a number that's free" with scenarios {
   with_plan(small_office.replace("Upstairs", "Shop-1"), () => {
     expect run_command("reserve plan --tenants 1 --keys 1 --name Shop").stdout.contains("\nShop-2 ")
+  })
+}
+
+test "tenants are named and placed as asked, and one's keys are then issued" with scenarios {
+  reserved = """
+    Tenant  Under    Shares
+    Shop-1  Floor-3  1300**
+    Shop-2  Floor-2  7100**
+    Shop-3  Floor-3  1302**
+
+    The plan has room for 3 tenants, each with a master and 6 door keys.
+
+    """
+  issued = """
+    Key       Kind    Cuts    Master   Lock accepts
+    Shop-2    tenant  710041  Floor-2  3/7 1/5 0/2 0/6 4 1
+    Shop-2.1  door    710000  Shop-2   3/7 1/5 0/2 0/6 0/4 0/1
+    Shop-2.2  door    710002  Shop-2   3/7 1/5 0/2 0/6 0/4 1/2
+
+    """
+  with_plan(example_office, () => {
+    options = "--tenants 3 --keys 6 --under Floor-3 --under Floor-2 --name Shop"
+    expect run_command("reserve plan {options}") == CommandResult { stdout: reserved }
+    expect run_issue("Shop-2", 2) == CommandResult { stdout: issued }
+  })
+}
+
+test "a top master has too few candidates for tenants who need more keys than it has"
+    with scenarios {
+  with_plan(corner_shop, () => {
+    outcome = run_command("reserve plan --tenants 10 --keys 8 --under House")
+    expect outcome.exit_code == 1 and outcome.stdout == ""
+    expect outcome.stderr.contains("too few candidates")
   })
 }
 
