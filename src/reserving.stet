@@ -4,6 +4,7 @@ import ./candidates
 import ./cutting { Cuts }
 import ./fitting { Fitter }
 import ./keys { Key, Name }
+import ./layouts { Layout, Layouts, Place }
 import ./naming { Namer }
 import ./plan { Plan }
 
@@ -80,46 +81,18 @@ pub fn branch_like(plan: Plan, floor: Key, like: Key, doors: Size) -> (Cuts, Lis
   (tenant.cuts, door_cuts)
 }
 
-// The positions that a tenant's master shares, besides those of its floor.
-type Layout = List<Size>
-
-// The layouts that a floor gives out first, in order. Its small branches lead, because they leave
-// the most room for later, and none is the whole floor.
-fn Request.own_layouts(self, floor: Key) -> List<Layout> {
-  claim if @positions is some(positions) { result == [positions] }
-
-  if @positions is some(positions) { return [positions] }
-
-  free = floor.positions_where(is_shared: false)
-  var layouts = List<Layout>()
-  for size in reverse 1..free.size { layouts.push(copy free[..size]) }
-  layouts
-}
-
-// A master that shares other positions may cut across all of a floor's own branches, so the floor
-// then follows the layout of each master on it.
-fn Request.followed_layouts(self, plan: Plan, floor: Key) -> List<Layout> {
-  claim if @positions is not none { result.is_empty() }
-
-  if @positions is not none { return [] }
-
-  masters = plan.keys.filter(key => key.is_master() and floor.is_directly_above(key))
-  masters.map(master => master.positions_where(is_shared: true))
-}
-
 // A floor, and the search for its branches of one layout.
 type Floor {
   master: Key,
   tenant_count: Size,  // directly under it, whether issued, reserved or just placed
-  layouts: List<Layout>,
-  own_count: Size,    // how many of those are its own. The ones that it follows come after them.
-  current: Size = 0,  // the layout that's being searched
+  layouts: Layouts,
+  current: Place,  // the layout that's being searched
   search: candidates.Candidates,
 }
 
 spec fn Floor.is_from(self, request: Request) -> Bool {
   request.floors.has(@master)
-    and if request.positions is some(positions) { @layouts == [positions] }
+    and if request.positions is some(positions) { @layouts.are_just(positions) }
 }
 
 // Returns none if the floor can't be divided.
@@ -127,14 +100,14 @@ fn Floor.new(plan: Plan, request: Request, master: Key) -> Floor? {
   proved require request.floors.has(master)
   claim if result is some(floor) { floor.is_from(request) }
 
-  own = request.own_layouts(master)
-  layouts = own + request.followed_layouts(plan, master)
+  layouts = Layouts(plan, master, request.positions)
+  current = try layouts.first()
   Floor {
     master,
     tenant_count: plan.keys.count(key => key.kind == :tenant and master.is_directly_above(key)),
-    search: candidates.for_master(plan, master, try layouts.first()),
+    search: candidates.for_master(plan, master, layouts.at(current)),
     layouts,
-    own_count: own.size,
+    current,
   }
 }
 
@@ -220,26 +193,14 @@ fn Floor.next_branch(edit self, plan: Plan, request: Request) -> (Key, List<Cuts
   if @find_branch(plan, request) is some(branch) { return branch }
 
   var tried = Set<Layout>()
-  for next in @next_layouts() {
-    @current = next
-    if not tried.add(@layouts[@current]) { continue }  // Many masters may have the same layout.
-    @search = candidates.for_master(plan, @master, @layouts[@current])
+  for place in @layouts.after(@current) {
+    if not tried.add(@layouts.at(place)) { continue }  // Many masters may have the same layout.
+    @current = place
+    @search = candidates.for_master(plan, @master, @layouts.at(place))
     if @find_branch(plan, request) is some(branch) { return branch }
   }
 
   none
-}
-
-// Every layout, in the order to try them once the current one has no more. After the last comes the
-// first again, since a branch that was too small may get a better master once its neighbors are
-// placed. A followed layout's branch could cut across that room, so it has to wait until a whole
-// round of the floor's own has found nothing.
-fn Floor.next_layouts(self) -> List<Size> {
-  round = if @current < @own_count { @own_count } else { @layouts.size }
-  List.filled_by(
-    @layouts.size,
-    step => Size(if step < round { (@current + 1 + step) % round } else { step }),
-  )
 }
 
 // A long key has too many branches to try them all. After this many in a row have been too small,
@@ -257,7 +218,7 @@ fn Floor.find_branch(edit self, plan: Plan, request: Request) -> (Key, List<Cuts
   var fitter = Fitter(plan, request.doors)
   for _ in 0..patience {
     cuts = try @search.next()
-    tenant = Key(request.name, :tenant, cuts, @master, @layouts[@current], is_reserved: true)
+    tenant = Key(request.name, :tenant, cuts, @master, @layouts.at(@current), is_reserved: true)
     if request.doors > candidates.most_doors(plan.rules, tenant) { return none }
 
     if fitter.doors_for(tenant) is some(doors) { return (tenant, doors) }
