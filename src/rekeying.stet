@@ -125,9 +125,9 @@ fn for_new_branch(plan: Plan, lost: Key) -> Proposal? {
   below = plan.keys.filter(key => lost.is_above(key))
   if below.any(key => key.is_master()) { return none }
 
-  (cuts, doors) = try reserving.branch_like(plan.without(lost), parent, lost, below.size)
-  var new_cuts = Map.of_pairs([(lost.cuts, cuts)])
-  for at, door in below { new_cuts[door.cuts] = doors[at] }
+  branch = try reserving.branch_like(plan.without(lost), parent, lost, below.size)
+  var new_cuts = Map.of_pairs([(lost.cuts, branch.master.cuts)])
+  for at, door in below { new_cuts[door.cuts] = branch.doors[at] }
   Proposal { lost, new_cuts }
 }
 

@@ -1,8 +1,8 @@
 // Sets aside a branch for each future tenant. The tenant's keys are chosen now and kept in the
 // plan, since keys that are issued later next door could otherwise use up the branch's room.
+import ./branches { BranchSearch, NewBranch }
 import ./candidates
 import ./cutting { Cuts }
-import ./fitting { Fitter }
 import ./keys { Key, Name }
 import ./layouts { Layout, Layouts, Place }
 import ./naming { Namer }
@@ -71,14 +71,11 @@ pub fn reserve(edit plan: Plan, request: Request) -> List<Key> {
   fail TooFewBranches { found: tenants.size, wanted: request.tenants, is_impossible }
 }
 
-// The cuts of the master and the doors that `reserve` would give one tenant on this floor, if it
-// shared the same positions as `like`. With nobody placed, a second round would find no more.
-pub fn branch_like(plan: Plan, floor: Key, like: Key, doors: Size) -> (Cuts, List<Cuts>)? {
-  positions = like.positions_where(is_shared: true)
-  request = Request { floors: [floor], tenants: 1, doors, positions, name: like.name }
-  var search = try Floor(plan, request, floor)
-  (tenant, door_cuts) = try search.find_branch(plan, request)
-  (tenant.cuts, door_cuts)
+// The branch that `reserve` would give one tenant on this floor, if it shared the same positions as
+// `like`. With nobody placed, a second round would find no more.
+pub fn branch_like(plan: Plan, floor: Key, like: Key, doors: Size) -> NewBranch? {
+  var search = BranchSearch(plan, floor, like.positions_where(is_shared: true))
+  search.next(plan, doors)
 }
 
 // A floor, and the search for its branches of one layout.
@@ -87,12 +84,15 @@ type Floor {
   tenant_count: Size,  // directly under it, whether issued, reserved or just placed
   layouts: Layouts,
   current: Place,  // the layout that's being searched
-  search: candidates.Candidates,
+  search: BranchSearch,
 }
 
 spec fn Floor.is_from(self, request: Request) -> Bool {
   request.floors.has(@master)
-    and if request.positions is some(positions) { @layouts.are_just(positions) }
+    and @search.floor == @master
+    and if request.positions is some(positions) {
+      @layouts.are_just(positions) and @search.layout == positions
+    }
 }
 
 // Returns none if the floor can't be divided.
@@ -105,10 +105,32 @@ fn Floor.new(plan: Plan, request: Request, master: Key) -> Floor? {
   Floor {
     master,
     tenant_count: plan.keys.count(key => key.kind == :tenant and master.is_directly_above(key)),
-    search: candidates.for_master(plan, master, layouts.at(current)),
+    search: BranchSearch(plan, master, layouts.at(current)),
     layouts,
     current,
   }
+}
+
+// Returns none if the floor is full.
+fn Floor.next_branch(edit self, plan: Plan, request: Request) -> NewBranch? {
+  proved require @is_from(request)
+  claim @is_from(request)
+  claim if result is some(branch) {
+    request.is_met_by(branch.master) and branch.doors.size == request.doors
+  }
+
+  if @search.next(plan, request.doors) is some(branch) { return branch }
+
+  var tried = Set<Layout>()
+  for place in @layouts.after(@current) {
+    layout = @layouts.at(place)
+    if not tried.add(layout) { continue }  // Many masters may have the same layout.
+    @current = place
+    @search = BranchSearch(plan, @master, layout)
+    if @search.next(plan, request.doors) is some(branch) { return branch }
+  }
+
+  none
 }
 
 fn fresh_floors(plan: Plan, request: Request) -> List<Floor> {
@@ -139,16 +161,16 @@ fn place_tenants(edit plan: Plan, request: Request) -> List<Key> {
       continue
     }
 
-    (found, doors) = open[turn].next_branch(plan, request) else {
+    branch = open[turn].next_branch(plan, request) else {
       _ = open.remove(turn)
       continue
     }
 
     open[turn].tenant_count += 1
 
-    tenant = Key { ..found, name: namer.tenant(request.name) }
+    tenant = Key { ..branch.master, name: namer.tenant(request.name) }
     first_new = plan.keys.size
-    add_branch(edit plan, edit namer, tenant, doors)
+    add_branch(edit plan, edit namer, tenant, branch.doors)
     for key in plan.keys[first_new..] {
       for at in 0..open.size { open[at].search.avoid(key) }
     }
@@ -180,50 +202,4 @@ fn add_branch(edit plan: Plan, edit namer: Namer, tenant: Key, doors: [Cuts]) {
 
     plan.add_found(Key(namer.door(tenant.name), :door, cuts, tenant, is_reserved: true))
   }
-}
-
-// Returns a tenant's master and the cuts of its doors, or none if the floor is full.
-fn Floor.next_branch(edit self, plan: Plan, request: Request) -> (Key, List<Cuts>)? {
-  proved require @is_from(request)
-  claim @is_from(request)
-  claim if result is some((tenant, doors)) {
-    request.is_met_by(tenant) and doors.size == request.doors
-  }
-
-  if @find_branch(plan, request) is some(branch) { return branch }
-
-  var tried = Set<Layout>()
-  for place in @layouts.after(@current) {
-    if not tried.add(@layouts.at(place)) { continue }  // Many masters may have the same layout.
-    @current = place
-    @search = candidates.for_master(plan, @master, @layouts.at(place))
-    if @find_branch(plan, request) is some(branch) { return branch }
-  }
-
-  none
-}
-
-// A long key has too many branches to try them all. After this many in a row have been too small,
-// the rest of that layout are taken to be the same.
-const patience = 10_000
-
-// Looks only among the branches of the layout that's being searched.
-fn Floor.find_branch(edit self, plan: Plan, request: Request) -> (Key, List<Cuts>)? {
-  proved require @is_from(request)
-  claim @is_from(request)
-  claim if result is some((tenant, doors)) {
-    request.is_met_by(tenant) and doors.size == request.doors
-  }
-
-  var fitter = Fitter(plan, request.doors)
-  for _ in 0..patience {
-    cuts = try @search.next()
-    tenant = Key(request.name, :tenant, cuts, @master, @layouts.at(@current), is_reserved: true)
-    if request.doors > candidates.most_doors(plan.rules, tenant) { return none }
-
-    if fitter.doors_for(tenant) is some(doors) { return (tenant, doors) }
-    @search.avoid_branch(tenant)
-  }
-
-  none
 }

@@ -183,14 +183,13 @@ fn followed_layouts(model: Model, floor: Key) -> List<List<Size>> {
 }
 
 // Reserves what one search for these positions finds.
-fn search_once(edit plan: Plan, master: Key, doors: Size, positions: List<Size>) {
-  request = Request { floors: [master], tenants: 1, doors, positions, name: "K" }
-  var floor = Floor(plan, request, master) else panic("the positions were named")
-  var namer = Namer(plan)
-  while floor.find_branch(plan, request) is some((found, door_cuts)) {
+fn search_once(edit plan: Plan, floor: Key, doors: Size, positions: List<Size>) {
+  var search = BranchSearch(plan, floor, positions), namer = Namer(plan)
+  while search.next(plan, doors) is some(branch) {
     first_new = plan.keys.size
-    add_branch(edit plan, edit namer, Key { ..found, name: namer.tenant("K") }, door_cuts)
-    for key in plan.keys[first_new..] { floor.search.avoid(key) }
+    tenant = Key { ..branch.master, name: namer.tenant("K") }
+    add_branch(edit plan, edit namer, tenant, branch.doors)
+    for key in plan.keys[first_new..] { search.avoid(key) }
   }
 }
 
