@@ -51,6 +51,13 @@ spec fn Request.is_recorded(self, tenants: [Key], before: Plan, after: Plan) -> 
     }
 }
 
+// Whether each key that was there before has as many reserved doors as it had.
+spec fn keeps_reserved_doors(before: Plan, after: Plan) -> Bool {
+  every known in before.keys {
+    known.reserved_doors(after.keys) == known.reserved_doors(before.keys)
+  }
+}
+
 // Reserves every tenant's keys, or changes nothing. Returns the tenants' masters.
 pub fn reserve(edit plan: Plan, request: Request) -> List<Key> {
   claim if fails { plan == old plan }
@@ -133,6 +140,24 @@ fn Floor.next_branch(edit self, plan: Plan, request: Request) -> NewBranch? {
   none
 }
 
+// Returns the tenants that were placed. A floor that was full may have room once its neighbors have
+// filled, since their keys change which masters its branches get. So this starts afresh, as a new
+// command would, until that places nobody.
+fn place_tenants(edit plan: Plan, request: Request) -> List<Key> {
+  claim request.is_recorded(result, old plan, plan)
+
+  var tenants = List<Key>()
+  while tenants.size < request.tenants {
+    invariant request.is_recorded(tenants, old plan, plan)
+
+    placed = fill_floors(edit plan, request, request.tenants - tenants.size)
+    if placed.is_empty() { break }
+    tenants += placed
+  }
+
+  tenants
+}
+
 fn fresh_floors(plan: Plan, request: Request) -> List<Floor> {
   claim every floor in result { floor.is_from(request) }
 
@@ -141,26 +166,19 @@ fn fresh_floors(plan: Plan, request: Request) -> List<Floor> {
   floors
 }
 
-// Each tenant goes to the first floor with the fewest tenants, of those that aren't full. Returns
-// the tenants that were placed.
-fn place_tenants(edit plan: Plan, request: Request) -> List<Key> {
+// Places `wanted` tenants, or fewer if every floor fills. Each goes to the first floor with the
+// fewest tenants, of those that aren't full.
+fn fill_floors(edit plan: Plan, request: Request, wanted: Size) -> List<Key> {
   claim request.is_recorded(result, old plan, plan)
+  claim keeps_reserved_doors(old plan, plan)
 
-  var open = fresh_floors(plan, request), placed_at_start = 0
-  var tenants = List<Key>(), namer = Namer(plan)
-  while tenants.size < request.tenants {
+  var open = fresh_floors(plan, request), tenants = List<Key>(), namer = Namer(plan)
+  while tenants.size < wanted {
     invariant every floor in open { floor.is_from(request) }
     invariant request.is_recorded(tenants, old plan, plan)
+    invariant keeps_reserved_doors(old plan, plan)
 
-    turn = open.find_min_by(floor => floor.tenant_count) else {
-      // A floor that was full may have room now, since its neighbors' new keys change which masters
-      // its branches get. So stop only when a new command would place nobody.
-      if tenants.size == placed_at_start { break }
-      open = fresh_floors(plan, request)
-      placed_at_start = tenants.size
-      continue
-    }
-
+    turn = open.find_min_by(floor => floor.tenant_count) else break
     branch = open[turn].next_branch(plan, request) else {
       _ = open.remove(turn)
       continue
