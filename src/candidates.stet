@@ -3,7 +3,8 @@
 import ./cutting { Cuts, Depth, Rules }
 import ./keys { Key }
 import ./plan { Plan }
-import ./space { Depths, Exclusions, Space, any_depth, between, only, within }
+import ./space { Depths, Exclusions, Space, any_depth, only }
+import ./zones { accepted_by }
 
 pub type Candidates {
   rules: Rules,
@@ -14,24 +15,14 @@ pub type Candidates {
   passes: Deque<List<Depths>> = Deque(),  // where to look next, once `space` has no more
 }
 
-pub fn accepted_by(key: Key, at: Size) -> Depths {
-  var depths = only(key.cuts[at])
-  for master in key.masters { depths |= only(master[at]) }
-  depths
-}
-
 // Avoids no key but `master`, which needn't be in the plan yet.
 fn Candidates.new(rules: Rules, master: Key, shares: [Bool]) -> Candidates {
-  allowed = List.filled_by(rules.cut_count, at => {
-    if master.shares[at] { only(master.cuts[at]) } else { between(rules.shallowest, rules.deepest) }
-  })
-
   var candidates = Candidates {
     rules,
     chain: master.chain(),
     pinned: List.filled_by(rules.cut_count, at => accepted_by(master, at)),
     shares,
-    space: Space(allowed, rules.max_step),
+    space: Space(zones.allowed_in_branch(rules, master), rules.max_step),
   }
 
   candidates.avoid(master)
@@ -126,8 +117,8 @@ fn Candidates.avoid_all(edit self, plan: Plan) {
 // Rules out whatever would conflict with this key. fitting.stet has to know of each kind of zone,
 // since it leaves out the keys whose zones all miss a branch.
 pub fn Candidates.avoid(edit self, key: Key) {
-  @avoid_resembling(key.cuts)
-  @space.exclude(0, at => accepted_by(key, at))
+  zones.avoid_resembling(edit @space, @rules, key.cuts)
+  zones.avoid_opening(edit @space, key)
   if not @chain.has(key.cuts) {
     @avoid_being_opened_by(key.cuts)
     @avoid_branch(key)
@@ -135,12 +126,8 @@ pub fn Candidates.avoid(edit self, key: Key) {
 }
 
 pub fn Candidates.avoid_retired(edit self, cuts: [Depth]) {
-  @avoid_resembling(cuts)
+  zones.avoid_resembling(edit @space, @rules, cuts)
   @avoid_being_opened_by(cuts)
-}
-
-fn Candidates.avoid_resembling(edit self, cuts: [Depth]) {
-  @space.exclude(@rules.min_differing - 1, at => within(@rules.min_gap - 1, cuts[at]))
 }
 
 // The new lock opens for `cuts` if the new key supplies every one of them that its masters don't.
@@ -153,11 +140,7 @@ fn Candidates.avoid_being_opened_by(edit self, cuts: [Depth]) {
 }
 
 pub fn Candidates.avoid_branch(edit self, key: Key) {
-  @space.exclude(0, at => if @shares[at] and key.shares[at] {
-    only(key.cuts[at])
-  } else {
-    any_depth
-  })
+  zones.avoid_branch(edit @space, @shares, key)
 }
 
 pub fn Candidates.exclusions(self) -> Exclusions { @space.exclusions() }

@@ -1,11 +1,12 @@
 // Fits doors into one would-be tenant's branch after another. They're the doors that
 // `candidates.more_doors` would find, but that reads the whole plan for each branch, and a search
 // may try thousands.
-import ./candidates { accepted_by }
+import ./candidates
 import ./cutting { Cuts, Depth, Rules }
 import ./keys { Key }
 import ./plan { Plan }
-import ./space { Depths, Exclusions, between, only, within }
+import ./space { Depths, Exclusions, only }
+import ./zones { accepted_by }
 
 // The keys that may rule out a door in a branch, by their places in the plan's lists.
 data Neighbors { keys: List<Size>, retired: List<Size> }
@@ -61,13 +62,7 @@ pub fn Fitter.doors_for(edit self, tenant: Key) -> List<Cuts>? {
 
 fn free_positions(rules: Rules, tenant: Key) -> List<FreePosition> {
   tenant.positions_where(is_shared: false).map(at => {
-    var cuttable = between(rules.shallowest, rules.deepest)
-    for beside in [at - 1, at + 1] {
-      if tenant.shares.get(beside) == true {
-        cuttable &= within(rules.max_step, tenant.cuts[beside])
-      }
-    }
-
+    cuttable = zones.cuttable(rules, tenant.cuts, at, beside => tenant.shares[beside])
     FreePosition { cuttable, pinned: accepted_by(tenant, at) }
   })
 }
@@ -97,8 +92,8 @@ fn Neighbors.near(self, plan: Plan, tenant: Key, positions: [Size]) -> Neighbors
 
 // Whether these cuts may be too close to one of the tenant's doors, or open it.
 fn may_clash(rules: Rules, cuts: [Depth], tenant: Key, positions: [Size]) -> Bool {
-  differing = positions.count(at => (cuts[at] - tenant.cuts[at]).abs() >= rules.min_gap)
-  differing < rules.min_differing or may_open(cuts, tenant, positions)
+  zones.differing_cuts(rules, cuts, tenant.cuts, positions) < rules.min_differing
+    or may_open(cuts, tenant, positions)
 }
 
 fn may_open(cuts: [Depth], lock: Key, positions: [Size]) -> Bool {

@@ -2,19 +2,15 @@
 //
 // Every key and lock of the new branch follows from the master's row of cuts. So, as for a
 // candidate, each rule is turned round into the zones of rows that would break it.
-import ./candidates { accepted_by }
 import ./cutting { Cuts, Depth, Rules }
 import ./keys { Key }
 import ./plan { Plan }
-import ./space { Depths, Space, any_depth, between, only, within }
+import ./space { Depths, Excluder, Space, any_depth, only }
+import ./zones { accepted_by }
 
 // Changes only the master's own key, in positions that it doesn't share.
 pub fn alone(plan: Plan, master: Key) -> Cuts? {
-  rules = plan.rules
-  allowed = List.filled_by(rules.cut_count, at => {
-    if master.shares[at] { only(master.cuts[at]) } else { between(rules.shallowest, rules.deepest) }
-  })
-
+  allowed = zones.allowed_in_branch(plan.rules, master)
   Search(plan, master, plan.retired + [master.cuts]).nearest(allowed)
 }
 
@@ -42,11 +38,10 @@ pub fn shifted(plan: Plan, master: Key) -> Cuts? {
 
 // The depths that every key with the master's cut in this position could be cut to there.
 fn cuttable_at(rules: Rules, master: Key, below: [Key], at: Size) -> Depths {
-  var depths = between(rules.shallowest, rules.deepest)
-  for neighbor in [at - 1, at + 1] {
-    if master.shares[at] and master.shares.get(neighbor) == false {
-      for key in below { depths &= within(rules.max_step, key.cuts[neighbor]) }
-    }
+  var depths = zones.in_range(rules)
+  if not master.shares[at] { return depths }
+  for key in below {
+    depths &= zones.cuttable(rules, key.cuts, at, beside => not master.shares[beside])
   }
 
   depths
@@ -55,18 +50,22 @@ fn cuttable_at(rules: Rules, master: Key, below: [Key], at: Size) -> Depths {
 // The rows that miss `depths` in at most `radius` positions.
 data Zone { radius: Size, depths: List<Depths> }
 
+// Many pairs of keys give the same zone, so they're gathered here before a space is told of them.
+type DistinctZones { cut_count: Size, all: Set<Zone> = Set() }
+
+DistinctZones is Excluder {
+  fn exclude(edit self, radius: Size, depths_at: fn(Size) -> Depths) {
+    _ = @all.add(Zone { radius, depths: List.filled_by(@cut_count, at => depths_at(at)) })
+  }
+}
+
 // A lock of the branch, and what it will accept besides the master's new cuts.
 data Lock { key: Key, pins: List<Depths> }
 
 // A set of positions, with a bit for each. A plan with 63 cuts would have too many keys to count.
 type Positions = u64
 
-type Search {
-  rules: Rules,
-  master: Key,
-  locks: List<Lock>,
-  zones: Set<Zone> = Set(),  // Many pairs of keys give the same one.
-}
+type Search { rules: Rules, master: Key, locks: List<Lock>, ruled_out: DistinctZones }
 
 fn Lock.new(master: Key, key: Key) -> Lock {
   pins = List.filled_by(key.cuts.size, at => {
@@ -85,7 +84,8 @@ fn Lock.new(master: Key, key: Key) -> Lock {
 // `retired` includes the keys that this rekey will retire.
 fn Search.new(plan: Plan, master: Key, retired: [Cuts]) -> Search {
   locks = plan.keys.filter(key => master.heads(key)).map(key => Lock(master, key))
-  var search = Search { rules: plan.rules, master, locks }
+  ruled_out = DistinctZones { cut_count: plan.rules.cut_count }
+  var search = Search { rules: plan.rules, master, locks, ruled_out }
   for cuts in retired { search.avoid_stranger(cuts) }
   for key in plan.keys {
     if master.is_above(key) {
@@ -98,42 +98,36 @@ fn Search.new(plan: Plan, master: Key, retired: [Cuts]) -> Search {
   search
 }
 
-fn Search.exclude(edit self, radius: Size, depths_at: fn(Size) -> Depths) {
-  _ = @zones.add(Zone { radius, depths: List.filled_by(@rules.cut_count, at => depths_at(at)) })
-}
-
 fn Search.nearest(self, allowed: List<Depths>) -> Cuts? {
   var space = Space(allowed, @rules.max_step)
-  for zone in @zones { space.exclude(zone.radius, at => zone.depths[at]) }
+  for zone in @ruled_out.all { space.exclude(zone.radius, at => zone.depths[at]) }
   space.nearest(@master.cuts)
 }
 
 // A key that has no business in the branch mustn't resemble the master, or open a lock there.
 fn Search.avoid_stranger(edit self, cuts: [Depth]) {
-  @avoid_resembling(cuts)
+  zones.avoid_resembling(edit @ruled_out, @rules, cuts)
   @avoid_being_opened_by(cuts.map(depth => only(depth)), _ => false)
 }
 
 fn Search.avoid_outside(edit self, key: Key) {
-  @exclude(0, at => accepted_by(key, at))
-  if key.is_above(@master) { @avoid_resembling(key.cuts) } else { @avoid_stranger(key.cuts) }
+  zones.avoid_opening(edit @ruled_out, key)
+  if key.is_above(@master) {
+    zones.avoid_resembling(edit @ruled_out, @rules, key.cuts)
+  } else {
+    @avoid_stranger(key.cuts)
+  }
 }
 
 // A key below has the master's cuts in the shared positions, whatever those are.
 fn Search.avoid_below(edit self, key: Key) {
-  shares = copy @master.shares
-  gap = @rules.min_gap
-  @exclude(@rules.min_differing - 1, at => {
-    if shares[at] { any_depth } else { within(gap - 1, key.cuts[at]) }
+  zones.avoid_resembling_in(edit @ruled_out, @rules, key.cuts, 0, at => not @master.shares[at])
+
+  cuts = List.filled_by(key.cuts.size, at => {
+    if @master.shares[at] { any_depth } else { only(key.cuts[at]) }
   })
 
-  cuts = List.filled_by(shares.size, at => if shares[at] { any_depth } else { only(key.cuts[at]) })
   @avoid_being_opened_by(cuts, owner => key.heads(owner))
-}
-
-fn Search.avoid_resembling(edit self, cuts: [Depth]) {
-  gap = @rules.min_gap
-  @exclude(@rules.min_differing - 1, at => within(gap - 1, cuts[at]))
 }
 
 // A lock opens for `cuts` if the master supplies every one of them that its other pins don't. A
@@ -152,36 +146,23 @@ fn Search.avoid_being_opened_by(edit self, cuts: [Depths], may_open: fn(Key) -> 
   }
 
   for lacks in least_lacks {
-    @exclude(0, at => if ((lacks >> at) & 1) == 1 { cuts[at] } else { any_depth })
+    @ruled_out.exclude(0, at => if ((lacks >> at) & 1) == 1 { cuts[at] } else { any_depth })
   }
 }
 
-// Rules out the rows that are in this zone by their shared cuts alone.
-fn Search.exclude_shared(edit self, radius: Size, depths_at: fn(Size) -> Depths) {
-  shares = copy @master.shares
-  @exclude(radius, at => if shares[at] { depths_at(at) } else { any_depth })
-}
-
 fn Search.avoid_branch(edit self, key: Key) {
-  @exclude_shared(0, at => if key.shares[at] { only(key.cuts[at]) } else { any_depth })
+  zones.avoid_branch(edit @ruled_out, @master.shares, key)
 }
 
 // The shared cuts have to make up whatever difference from `cuts` the keys below lack in their own.
 fn Search.keep_apart(edit self, below: [Key], cuts: [Depth]) {
-  gap = @rules.min_gap
+  own = @master.positions_where(is_shared: false)
   var fewest: Size = @rules.min_differing
   for key in below {
-    var differing = 0
-    for at, is_shared in @master.shares {
-      if not is_shared and (key.cuts[at] - cuts[at]).abs() >= gap { differing += 1 }
-    }
-
-    fewest = min(fewest, differing)
+    fewest = min(fewest, zones.differing_cuts(@rules, key.cuts, cuts, own))
   }
 
-  if fewest < @rules.min_differing {
-    @exclude_shared(@rules.min_differing - fewest - 1, at => within(gap - 1, cuts[at]))
-  }
+  zones.avoid_resembling_in(edit @ruled_out, @rules, cuts, fewest, at => @master.shares[at])
 }
 
 // If an outside lock accepts the own cuts of a key below, it mustn't accept the shared ones.
@@ -191,6 +172,6 @@ fn Search.keep_from_opening(edit self, below: [Key], owner: Key) {
   })
 
   if below.any(key => every at, depth in key.cuts { (pins[at] & only(depth)) != 0 }) {
-    @exclude_shared(0, at => accepted_by(owner, at))
+    @ruled_out.exclude(0, at => if @master.shares[at] { accepted_by(owner, at) } else { any_depth })
   }
 }

@@ -21,6 +21,12 @@ pub fn within(distance: Size, depth: Depth) -> Depths {
   between(max(depth - distance, 0), min(depth + distance, greatest_depth))
 }
 
+// Whatever can be told which rows are ruled out. A zone is every row that misses `depths_at` in at
+// most `radius` positions.
+pub trait Excluder {
+  exclude(edit self, radius: Size, depths_at: fn(Size) -> Depths)
+}
+
 // One position of one zone.
 data Cell {
   escapes: Depths,  // the depths that miss the zone here
@@ -54,27 +60,28 @@ pub fn Space.new(take allowed: List<Depths>, max_step: Size) -> Space {
   Space { wanted: allowed, allowed, max_step }
 }
 
-// Rules out every row that misses `depths_at` in at most `radius` positions.
-pub fn Space.exclude(edit self, radius: Size, depths_at: fn(Size) -> Depths) {
-  var slack: Int = radius, chances = 0
-  for at, allowed in @allowed {
-    inside = allowed & depths_at(at)
-    if inside == 0 { slack -= 1 } else if inside != allowed { chances += 1 }
-    if slack < 0 { return }  // None of our rows is in the zone.
-  }
+pub Space is Excluder {
+  fn exclude(edit self, radius: Size, depths_at: fn(Size) -> Depths) {
+    var slack: Int = radius, chances = 0
+    for at, allowed in @allowed {
+      inside = allowed & depths_at(at)
+      if inside == 0 { slack -= 1 } else if inside != allowed { chances += 1 }
+      if slack < 0 { return }  // None of our rows is in the zone.
+    }
 
-  if chances <= slack { @is_all_excluded = true }
-  zone = Threat { first_cell: @cells.size, slack }
-  @zones.push(zone)
-  for at, allowed in @allowed {
-    // A position where every row misses has been taken out of `slack` already.
-    inside = allowed & depths_at(at)
-    escapes = if inside == 0 { 0 } else { allowed & ~inside }
-    @cells.push(Cell { escapes, chances })
-    if escapes != 0 { chances -= 1 }
-  }
+    if chances <= slack { @is_all_excluded = true }
+    zone = Threat { first_cell: @cells.size, slack }
+    @zones.push(zone)
+    for at, allowed in @allowed {
+      // A position where every row misses has been taken out of `slack` already.
+      inside = allowed & depths_at(at)
+      escapes = if inside == 0 { 0 } else { allowed & ~inside }
+      @cells.push(Cell { escapes, chances })
+      if escapes != 0 { chances -= 1 }
+    }
 
-  @carry_along(zone)
+    @carry_along(zone)
+  }
 }
 
 // What a space rules out. Nothing here tells which depth a position has, if it only allows one.
