@@ -1,43 +1,39 @@
-// The cuts that one more key could have, directly below a master. Each rule of a plan is turned
-// round here into a zone of cuts that it rules out.
-import ./cutting { Cuts, Depth, Rules }
+// The cuts that one more key could have, directly below a master. They're the rows that remain once
+// the zones of every other key are ruled out.
+import ./cutting { Cuts, Rules }
 import ./keys { Key }
+import ./neighbors { Neighbors }
 import ./plan { Plan }
 import ./space { Depths, Exclusions, Space, any_depth, only }
-import ./zones { accepted_by }
+import ./zones { NewKey }
 
 pub type Candidates {
-  rules: Rules,
-  chain: List<Cuts>,     // the new key's masters
-  pinned: List<Depths>,  // their cuts, which its lock will accept
-  shares: List<Bool>,    // what the new key will share with its own branch
+  new_key: NewKey,
   space: Space,
   passes: Deque<List<Depths>> = Deque(),  // where to look next, once `space` has no more
 }
 
-// Avoids no key but `master`, which needn't be in the plan yet.
-fn Candidates.new(rules: Rules, master: Key, shares: [Bool]) -> Candidates {
-  var candidates = Candidates {
-    rules,
-    chain: master.chain(),
-    pinned: List.filled_by(rules.cut_count, at => accepted_by(master, at)),
-    shares,
-    space: Space(zones.allowed_in_branch(rules, master), rules.max_step),
-  }
-
-  candidates.avoid(master)
-  candidates
+// `master` needn't be in the plan yet.
+fn Candidates.new(
+  plan: Plan,
+  master: Key,
+  take new_key: NewKey,
+  neighbors: Neighbors,
+) -> Candidates {
+  var space = Space(zones.allowed_in_branch(plan.rules, master), plan.rules.max_step)
+  new_key.avoid(edit space, master)
+  for at in neighbors.keys { new_key.avoid(edit space, plan.keys[at]) }
+  for at in neighbors.retired { new_key.avoid_retired(edit space, plan.retired[at]) }
+  Candidates { new_key, space }
 }
 
 pub fn for_door(plan: Plan, master: Key) -> Candidates {
-  var candidates = for_door_alone(plan.rules, master)
-  candidates.avoid_all(plan)
-  candidates
+  for_door_among(plan, master, Neighbors.everyone(plan))
 }
 
-// The caller has yet to avoid the plan's keys, even the masters above this one.
-pub fn for_door_alone(rules: Rules, master: Key) -> Candidates {
-  var candidates = Candidates(rules, master, List.filled(master.cuts.size, true))
+// The same, but quicker for a caller who knows the branch's neighbors.
+pub fn for_door_among(plan: Plan, master: Key, neighbors: Neighbors) -> Candidates {
+  var candidates = Candidates(plan, master, NewKey.door(plan.rules, master), neighbors)
 
   // A key with a master's cut in a free position would open every door that matches it in the
   // others, so it uses up many candidates. Such keys come last.
@@ -85,8 +81,8 @@ pub fn most_doors(rules: Rules, master: Key) -> Int {
 // For a new master that will share these positions. Its branch has to hold nobody else's key.
 pub fn for_master(plan: Plan, parent: Key, positions: [Size]) -> Candidates {
   shares = List.filled_by(parent.cuts.size, at => parent.shares[at] or positions.has(at))
-  var candidates = Candidates(plan.rules, parent, shares)
-  candidates.avoid_all(plan)
+  new_key = NewKey(plan.rules, parent, shares)
+  var candidates = Candidates(plan, parent, new_key, Neighbors.everyone(plan))
 
   // It's best to keep the parent's cuts in the doors' own positions, since any other cut there is
   // one more pin in every lock, and one less depth for the doors.
@@ -99,48 +95,22 @@ pub fn for_master(plan: Plan, parent: Key, positions: [Size]) -> Candidates {
 
 // The depths that no master has, in the positions that `master` leaves free.
 fn Candidates.unpinned(self, master: Key) -> List<Depths> {
-  List.filled_by(@pinned.size, at => if master.shares[at] { any_depth } else { ~@pinned[at] })
+  pinned = @new_key.pinned
+  List.filled_by(pinned.size, at => if master.shares[at] { any_depth } else { ~pinned[at] })
 }
 
 // Has `next` look among each of these in turn, and then everywhere.
 fn Candidates.search(edit self, preferred: [List<Depths>]) {
   @space.restart(preferred[0])
   for wanted in preferred[1..] { @passes.push_back(wanted) }
-  @passes.push_back(List.filled(@pinned.size, any_depth))
+  @passes.push_back(List.filled(@new_key.rules.cut_count, any_depth))
 }
 
-fn Candidates.avoid_all(edit self, plan: Plan) {
-  for key in plan.keys { @avoid(key) }
-  for cuts in plan.retired { @avoid_retired(cuts) }
-}
-
-// Rules out whatever would conflict with this key. fitting.stet has to know of each kind of zone,
-// since it leaves out the keys whose zones all miss a branch.
-pub fn Candidates.avoid(edit self, key: Key) {
-  zones.avoid_resembling(edit @space, @rules, key.cuts)
-  zones.avoid_opening(edit @space, key)
-  if not @chain.has(key.cuts) {
-    @avoid_being_opened_by(key.cuts)
-    @avoid_branch(key)
-  }
-}
-
-pub fn Candidates.avoid_retired(edit self, cuts: [Depth]) {
-  zones.avoid_resembling(edit @space, @rules, cuts)
-  @avoid_being_opened_by(cuts)
-}
-
-// The new lock opens for `cuts` if the new key supplies every one of them that its masters don't.
-fn Candidates.avoid_being_opened_by(edit self, cuts: [Depth]) {
-  @space.exclude(0, at => if (@pinned[at] & only(cuts[at])) != 0 {
-    any_depth
-  } else {
-    only(cuts[at])
-  })
-}
+// Rules out whatever would conflict with this key.
+pub fn Candidates.avoid(edit self, key: Key) { @new_key.avoid(edit @space, key) }
 
 pub fn Candidates.avoid_branch(edit self, key: Key) {
-  zones.avoid_branch(edit @space, @shares, key)
+  zones.avoid_branch(edit @space, @new_key.shares, key)
 }
 
 pub fn Candidates.exclusions(self) -> Exclusions { @space.exclusions() }

@@ -4,12 +4,10 @@
 import ./candidates
 import ./cutting { Cuts, Depth, Rules }
 import ./keys { Key }
+import ./neighbors { Neighbors }
 import ./plan { Plan }
-import ./space { Depths, Exclusions, only }
-import ./zones { accepted_by }
-
-// The keys that may rule out a door in a branch, by their places in the plan's lists.
-data Neighbors { keys: List<Size>, retired: List<Size> }
+import ./space { Depths, Exclusions }
+import ./zones { NewKey, accepted_by }
 
 // All that decides which free cuts a branch's doors get. Most branches of a layout have one of a
 // few shapes, and filling a large one is slow.
@@ -30,12 +28,7 @@ pub type Fitter {
 }
 
 pub fn Fitter.new(plan: Plan, count: Size) -> Fitter {
-  everyone = Neighbors {
-    keys: List.filled_by(plan.keys.size, at => Size(at)),
-    retired: List.filled_by(plan.retired.size, at => Size(at)),
-  }
-
-  Fitter { plan, neighbors: [everyone], count }
+  Fitter { plan, neighbors: [Neighbors.everyone(plan)], count }
 }
 
 // Returns none if the branch is too small. The tenants have to come from one `for_master` search,
@@ -44,11 +37,7 @@ pub fn Fitter.doors_for(edit self, tenant: Key) -> List<Cuts>? {
   claim if result is some(doors) { doors.size == @count }
 
   @move_to(tenant)
-  neighbors = @neighbors[@path.size]
-  var search = candidates.for_door_alone(@plan.rules, tenant)
-  for at in neighbors.keys { search.avoid(@plan.keys[at]) }
-  for at in neighbors.retired { search.avoid_retired(@plan.retired[at]) }
-
+  var search = candidates.for_door_among(@plan, tenant, @neighbors[@path.size])
   shape = Shape { exclusions: search.exclusions(), free: free_positions(@plan.rules, tenant) }
   if @too_small.has(shape) { return none }
 
@@ -73,29 +62,9 @@ fn Fitter.move_to(edit self, tenant: Key) {
   @neighbors.truncate(kept + 1)
 
   shared = tenant.positions_where(is_shared: true)
+  door = NewKey.door(@plan.rules, tenant)
   for step in kept..shared.size {
     @path.push((shared[step], tenant.cuts[shared[step]]))
-    @neighbors.push(@neighbors[step].near(@plan, tenant, shared[..step + 1]))
+    @neighbors.push(@neighbors[step].near(@plan, door, tenant.cuts, shared[..step + 1]))
   }
-}
-
-// Those that are still the tenant's neighbors, going by these of its shared positions.
-fn Neighbors.near(self, plan: Plan, tenant: Key, positions: [Size]) -> Neighbors {
-  Neighbors {
-    keys: @keys.filter(at => {
-      key = plan.keys[at]
-      may_clash(plan.rules, key.cuts, tenant, positions) or may_open(tenant.cuts, key, positions)
-    }),
-    retired: @retired.filter(at => may_clash(plan.rules, plan.retired[at], tenant, positions)),
-  }
-}
-
-// Whether these cuts may be too close to one of the tenant's doors, or open it.
-fn may_clash(rules: Rules, cuts: [Depth], tenant: Key, positions: [Size]) -> Bool {
-  zones.differing_cuts(rules, cuts, tenant.cuts, positions) < rules.min_differing
-    or may_open(cuts, tenant, positions)
-}
-
-fn may_open(cuts: [Depth], lock: Key, positions: [Size]) -> Bool {
-  positions.all(at => (accepted_by(lock, at) & only(cuts[at])) != 0)
 }
