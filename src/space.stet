@@ -123,34 +123,41 @@ fn take_shallowest(edit depths: Depths) -> Depth? {
   depth
 }
 
-// The counts below the states that were met lately. Forgetting them only costs time.
-type Memo { counts: Map<State, Int> = Map(), weight: Int = 0, is_hopeless: Bool? = none }
+// An answer for each of the states that a walk has met lately. Forgetting them only costs time.
+type Memo<T> { answers: Map<State, T> = Map(), weight: Int = 0 }
+
+type RowCounts = Memo<Int>       // how many whole rows a state leads to
+type DeadEnds = Memo<()>         // the states that lead to no wanted row
+type FewestChanges = Memo<Size>  // a state leads to no wanted row with fewer changes than this
 
 const max_memo_weight = 2_000_000
 
-fn Memo.remember(edit self, state: State, count: Int) {
-  if @weight > max_memo_weight { self = Memo { is_hopeless: @is_hopeless } }
-  @weight += state.threats.size + 8
-  @counts[state] = count
+// Roughly the memory that a state takes, and the time that it takes to visit.
+fn State.weight(self) -> Int { @threats.size + 8 }
+
+fn Memo.remember(edit self, state: State, take answer: T) {
+  if @weight > max_memo_weight { self = Memo {} }
+  @weight += state.weight()
+  @answers[state] = answer
 }
 
 pub fn Space.count(self) -> Int {
   start = @start() else return 0
-  var memo = Memo {}
-  @count_from(start, edit memo)
+  var counts = RowCounts {}
+  @count_from(start, edit counts)
 }
 
-fn Space.count_from(self, state: State, edit memo: Memo) -> Int {
+fn Space.count_from(self, state: State, edit counts: RowCounts) -> Int {
   var choices = @choices(state)
   if choices == 0 or state.at == @allowed.size - 1 { return choices.count_ones() }
-  if memo.counts.get(state) is some(known) { return known }
+  if counts.answers.get(state) is some(known) { return known }
 
   var count = 0
   while take_shallowest(edit choices) is some(depth) {
-    count += @count_from(@after(state, depth), edit memo)
+    count += @count_from(@after(state, depth), edit counts)
   }
 
-  memo.remember(state, count)
+  counts.remember(state, count)
   count
 }
 
@@ -167,36 +174,42 @@ pub fn Space.restart(edit self, take wanted: List<Depths>) {
 pub fn Space.next(edit self) -> Cuts? {
   if @is_all_excluded { return none }
 
-  var memo = Memo {}
+  var dead_ends = DeadEnds {}, outlook = Outlook {}
   if @is_under_way {
-    while not @path.is_empty() and not @advance(edit memo) { _ = @path.pop() }
+    while not @path.is_empty() and not @advance(edit dead_ends, edit outlook) { _ = @path.pop() }
   } else {
     @is_under_way = true
-    _ = @complete(try @start(), edit memo)
+    _ = @complete(try @start(), edit dead_ends, edit outlook)
   }
 
   if @path.is_empty() { none } else { @path.map(step => step.depth) }
 }
 
 // Extends the path, which has led to this state, to the first whole row.
-fn Space.complete(edit self, take state: State, edit memo: Memo) -> Bool {
+fn Space.complete(
+  edit self,
+  take state: State,
+  edit dead_ends: DeadEnds,
+  edit outlook: Outlook,
+) -> Bool {
   if state.at == @allowed.size { return true }
-  if memo.counts.get(state) == 0 or @is_hopeless(edit memo) { return false }
+  if dead_ends.answers.has(state) or @is_hopeless(edit outlook) { return false }
 
   @path.push(Step { untried: @choices(state) & @wanted[state.at], state })
-  if @advance(edit memo) { return true }
+  if @advance(edit dead_ends, edit outlook) { return true }
 
   dead_end = @path.pop() else panic("the step is still on the path")
-  memo.remember(dead_end.state, 0)
+  outlook.wasted += dead_end.state.weight()
+  dead_ends.remember(dead_end.state, ())
   false
 }
 
 // Has the path's last step take its next depth that leads to a whole row.
-fn Space.advance(edit self, edit memo: Memo) -> Bool {
+fn Space.advance(edit self, edit dead_ends: DeadEnds, edit outlook: Outlook) -> Bool {
   at = @path.size - 1
   while take_shallowest(edit @path[at].untried) is some(depth) {
     @path[at].depth = depth
-    if @complete(@after(@path[at].state, depth), edit memo) { return true }
+    if @complete(@after(@path[at].state, depth), edit dead_ends, edit outlook) { return true }
   }
 
   false
@@ -215,42 +228,60 @@ fn Space.carry_along(edit self, zone: Threat) {
   }
 }
 
-// A walk that has met many dead ends stops once to ask whether it can end at all.
-fn Space.is_hopeless(self, edit memo: Memo) -> Bool {
-  if memo.is_hopeless is none and memo.weight > max_memo_weight / 10 {
-    memo.is_hopeless = @is_ending_blocked()
+// Whether a walk can end at all. It only asks once, after it has met many dead ends.
+type Outlook {
+  wasted: Int = 0,  // the weight of the states that led nowhere
+  is_hopeless: Bool? = none,
+}
+
+// Asking goes through every zone for each position, which costs more than most whole walks. Once a
+// walk has wasted this much, which is some milliseconds' work, asking adds little. Any number would
+// give the same rows.
+const waste_before_asking = 200_000
+
+fn Space.is_hopeless(self, edit outlook: Outlook) -> Bool {
+  if outlook.is_hopeless is none and outlook.wasted > waste_before_asking {
+    outlook.is_hopeless = @is_ending_blocked()
   }
 
-  memo.is_hopeless == true
+  outlook.is_hopeless == true
 }
 
 // Whether the last few positions have no wanted depths left, whatever comes before them. That's so
 // when every branch of a layout on the right is taken, and a walk would find it out for each
 // prefix.
 fn Space.is_ending_blocked(self) -> Bool {
-  var memo = Memo {}
+  var dead_ends = DeadEnds {}
   for at in reverse 1..@allowed.size {
     threats = @zones.filter(zone => {
       @cells[zone.first_cell + at].chances == @cells[zone.first_cell].chances
     })
 
-    if not @can_complete(State { at, reach: any_depth, threats }, edit memo) { return true }
+    if not @can_complete(State { at, reach: any_depth, threats }, edit dead_ends) { return true }
   }
 
   false
 }
 
-fn Space.can_complete(self, state: State, edit memo: Memo) -> Bool {
+fn Space.can_complete(self, state: State, edit dead_ends: DeadEnds) -> Bool {
   if state.at == @allowed.size { return true }
-  if memo.counts.get(state) == 0 { return false }
+  if dead_ends.answers.has(state) { return false }
 
   var choices = @choices(state) & @wanted[state.at]
   while take_shallowest(edit choices) is some(depth) {
-    if @can_complete(@after(state, depth), edit memo) { return true }
+    if @can_complete(@after(state, depth), edit dead_ends) { return true }
   }
 
-  memo.remember(state, 0)
+  dead_ends.remember(state, ())
   false
+}
+
+// A walk that looks for the row that's nearest to `origin`.
+type NearWalk {
+  origin: [Depth],
+  row: Cuts = [],  // the prefix that it has reached
+  fewest_changes: FewestChanges = FewestChanges {},
+  outlook: Outlook = Outlook {},
 }
 
 // Returns the remaining row that differs from `origin` in the fewest positions, and the first of
@@ -259,37 +290,32 @@ pub fn Space.nearest(self, origin: [Depth]) -> Cuts? {
   require origin.size == @allowed.size
 
   start = try @start()
-  var row = Cuts(), memo = Memo {}
+  var walk = NearWalk { origin }
   for changes in 0..=origin.size {
-    if @complete_near(start, origin, changes, edit row, edit memo) { return row }
+    if @complete_near(start, changes, edit walk) { return walk.row }
   }
 
   none
 }
 
-// Extends `row` to the first whole one that has at most `changes` more cuts unlike `origin`'s. Here
-// the memo has the fewest changes that a state could still do with.
-fn Space.complete_near(
-  self,
-  state: State,
-  origin: [Depth],
-  changes: Size,
-  edit row: Cuts,
-  edit memo: Memo,
-) -> Bool {
+// Extends the walk's row to the first whole one that has at most `changes` more cuts unlike its
+// origin's.
+fn Space.complete_near(self, state: State, changes: Size, edit walk: NearWalk) -> Bool {
   if state.at == @allowed.size { return true }
-  if memo.counts.get(state) is some(fewest) and changes < fewest { return false }
-  if @is_hopeless(edit memo) { return false }
+  if walk.fewest_changes.answers.get(state) is some(fewest) and changes < fewest { return false }
+  if @is_hopeless(edit walk.outlook) { return false }
 
+  unchanged = walk.origin[state.at]
   var choices = @choices(state) & @wanted[state.at]
-  if changes == 0 { choices &= only(origin[state.at]) }
+  if changes == 0 { choices &= only(unchanged) }
   while take_shallowest(edit choices) is some(depth) {
-    row.push(depth)
-    left = if depth == origin[state.at] { changes } else { changes - 1 }
-    if @complete_near(@after(state, depth), origin, left, edit row, edit memo) { return true }
-    _ = row.pop()
+    walk.row.push(depth)
+    left = if depth == unchanged { changes } else { changes - 1 }
+    if @complete_near(@after(state, depth), left, edit walk) { return true }
+    _ = walk.row.pop()
   }
 
-  memo.remember(state, changes + 1)
+  walk.outlook.wasted += state.weight()
+  walk.fewest_changes.remember(state, changes + 1)
   false
 }

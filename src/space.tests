@@ -79,7 +79,7 @@ test "a count is the same if the memo fills up along the way" {
   space.exclude(1, _ => only(5))
   start = space.start() else panic("every row is excluded")
 
-  var memo = Memo { weight: max_memo_weight - each(0, 20, 40) }
+  var memo = RowCounts { weight: max_memo_weight - each(0, 20, 40) }
   expect space.count_from(start, edit memo) == 10.pow(4) - 1 - 4 * 9
   expect memo.weight < 1000
 }
