@@ -8,6 +8,10 @@ import ./plan { Plan }
 
 pub data TooFewKeys { found: Size, wanted: Size }
 
+pub fn TooFewKeys.explanation(self) -> Text {
+  "found {@found} of the {@wanted} keys, so none was issued"
+}
+
 // Whether it's this master, or one above it.
 spec fn leads_to(master: Key, key: Key) -> Bool {
   key.kind != :door and (key.cuts == master.cuts or master.masters.has(key.cuts))

@@ -331,12 +331,29 @@ fn report_error(exit_code: u8, message: Str) -> u8 {
   io.report(exit_code, "keyroom: {system.unquoted_line(message)}")
 }
 
-// cli keeps only the last value of a repeated option, and for a list its help would invite several.
 // Before a `--`, any argument that looks like an option is one.
 fn times_given(option: Str) -> Int {
   arguments = Env.args()
   end = arguments.find_where(argument => argument == "--") else arguments.size
   arguments[..end].count(argument => argument.cut('=').0 == option)
+}
+
+fn allow_once(command: Str, option: Str, advice: Str) {
+  if times_given(option) > 1 {
+    fail BadRequest { message: "{command} takes {option} only once, so {advice}" }
+  }
+}
+
+// cli keeps only the last value of a repeated option, and for a list its help would invite several.
+fn refuse_repeats(command: Command) {
+  match command {
+    :issue(_, _) => allow_once("issue", "--under", "run it for each master")
+    :rekey(_, _) => {
+      allow_once("rekey", "--lost", "run it for each key")
+      allow_once("rekey", "--to", "choose one row of cuts")
+    }
+    :count(_, _) | :reserve(_, _) | :list(_) => {}
+  }
 }
 
 fn main() -> u8 {
@@ -351,54 +368,15 @@ fn main() -> u8 {
   claim never uses Stdout except [io.write_stdout, cli.read, cli.report]
 
   keyroom = cli.read<Keyroom>("keyroom") catch e { return cli.report(e) }
-  if keyroom.command is :issue(_, _) and times_given("--under") > 1 {
-    return report_error(bad_input, "issue takes --under only once, so run it for each master")
-  }
-
-  if keyroom.command is :rekey(_, _) and times_given("--lost") > 1 {
-    return report_error(bad_input, "rekey takes --lost only once, so run it for each key")
-  }
-
-  if keyroom.command is :rekey(_, _) and times_given("--to") > 1 {
-    return report_error(bad_input, "rekey takes --to only once, so choose one row of cuts")
-  }
-
+  refuse_repeats(keyroom.command) catch e { return report_error(bad_input, e.message) }
   output = run(keyroom.command) catch failure {
     return match failure {
       io.Error(e) => report_error(bad_input, "{e}")
       BadRequest(e) => report_error(bad_input, e.message)
-      TooFewKeys(e) =>
-        report_error(no_room, "found {e.found} of the {e.wanted} keys, so none was issued")
-      TooFewBranches(e) => {
-        outlook = if e.is_impossible {
-          "There are too few candidates for them all"
-        } else {
-          "Another layout might fit more"
-        }
-
-        report_error(
-          no_room,
-          "found room for {e.found} of the {e.wanted} tenants, so nothing was reserved. {outlook}",
-        )
-      }
-      NoReplacement(e) => {
-        var message = "found no safe replacement for {e.name}, so nothing was changed"
-        if e.way_out is some(master) {
-          message.add(". A rekey with --lost {master} --all would shut it out, ")
-          message.add("but every key below {master} would change")
-        }
-
-        report_error(no_room, message)
-      }
-      Mistake(e) => {
-        place = if e.line_number is some(number) {
-          "line {number} of the plan"
-        } else {
-          "in the plan"
-        }
-
-        report_error(bad_input, "{place}: {e.message}")
-      }
+      Mistake(e) => report_error(bad_input, e.explanation())
+      TooFewKeys(e) => report_error(no_room, e.explanation())
+      TooFewBranches(e) => report_error(no_room, e.explanation())
+      NoReplacement(e) => report_error(no_room, e.explanation())
     }
   }
 

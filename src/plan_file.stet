@@ -6,6 +6,11 @@ import ./plan { Plan, Refusal }
 
 pub data Mistake { line_number: Int?, message: Text }
 
+pub fn Mistake.explanation(self) -> Text {
+  place = if @line_number is some(number) { "line {number} of the plan" } else { "in the plan" }
+  "{place}: {@message}"
+}
+
 data Line { number: Int, words: List<Text> }
 
 fn Line.mistake(self, message: Str) -> Mistake { Mistake { line_number: @number, message } }

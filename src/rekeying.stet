@@ -12,6 +12,13 @@ pub data NoReplacement {
   way_out: Text?,  // a lost door's master, if a rekey of its whole branch would work
 }
 
+pub fn NoReplacement.explanation(self) -> Text {
+  refusal = "found no safe replacement for {@name}, so nothing was changed"
+  master = @way_out else return refusal
+  "{refusal}. A rekey with --lost {master} --all would shut it out, "
+    + "but every key below {master} would change"
+}
+
 // Why a lost key can't have the cuts that were chosen for it.
 pub type Objection =
   | same_cuts

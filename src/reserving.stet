@@ -24,6 +24,16 @@ pub data TooFewBranches {
   is_impossible: Bool,  // whether there aren't even enough candidates
 }
 
+pub fn TooFewBranches.explanation(self) -> Text {
+  outlook = if @is_impossible {
+    "There are too few candidates for them all"
+  } else {
+    "Another layout might fit more"
+  }
+
+  "found room for {@found} of the {@wanted} tenants, so nothing was reserved. {outlook}"
+}
+
 // Whether this is a reserved tenant on one of the floors, and shares any positions that were named.
 spec fn Request.is_met_by(self, tenant: Key) -> Bool {
   tenant.kind == :tenant
