@@ -95,7 +95,7 @@ fn warn(warnings: [Text]) {
 fn load(file: cli.File) -> Plan {
   contents = io.read(file.path())
   (_, plan) = parse_plan(contents)
-  warn(reports.warnings(plan))
+  warn(reports.retired_key_warnings(plan))
   plan
 }
 
@@ -138,7 +138,7 @@ fn change_plan<E>(
     }
 
     (text, before) = parse_plan(contents else fail io.error(file.path(), :missing))
-    warnings = reports.warnings(before)
+    warnings = reports.retired_key_warnings(before)
     var after = copy before
     output = change(edit after)
 
@@ -216,7 +216,7 @@ fn reserve(edit plan: Plan, options: Reserve) -> Report {
   }
 
   tenants = reserving.reserve(edit plan, request)
-  Report { text: reports.reservations(plan, tenants, options.keys) }
+  reports.reservations(plan, tenants, options.keys)
 }
 
 fn issue(edit plan: Plan, options: Issue) -> Report {
@@ -311,7 +311,7 @@ fn run(command: Command) -> Report {
   match command {
     :count(file, options) => {
       plan = load(file)
-      Report { text: reports.capacity_table(plan, capacity.survey(plan, options.find)) }
+      reports.capacity_table(plan, capacity.survey(plan, options.find))
     }
     :reserve(file, options) =>
       change_plan(file, options.dry_run, (edit plan) => reserve(edit plan, options))
@@ -361,7 +361,7 @@ fn main() -> u8 {
   // warnings go first, so they aren't lost if the rest is.
   claim before io.write_stdout(printed) {
     any run(_) returned report {
-      printed == report.text.bytes and warn(report.warnings) returned _
+      printed == report.text.bytes and warn(report.blank_warnings) returned _
     }
   }
 
@@ -380,7 +380,7 @@ fn main() -> u8 {
     }
   }
 
-  warn(output.warnings)
+  warn(output.blank_warnings)
   io.write_stdout(output.text) catch e {
     return report_error(output_lost, "the output is incomplete: {e.text()}")
   }

@@ -1296,7 +1296,7 @@ test "every command starts with the plan's warnings, whether or not it's then re
   is_dry_run: Bool,
 ) with scenarios {
   model = random_model(seed)
-  warnings = reports.warnings(plan_file.parse(model.text()))
+  warnings = reports.retired_key_warnings(plan_file.parse(model.text()))
   master = choose_master(model, choice)
   options = "--keys {keys}{if is_dry_run { " --dry-run" } else { "" }}"
   with_plan(model.text(), () => {

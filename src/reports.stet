@@ -7,9 +7,9 @@ import ./pinning
 import ./plan { Plan }
 import ./replacing { Replacement }
 
-// What a command prints once it has succeeded. A list of locks comes with its own warnings, so that
-// no command can print one and forget them.
-pub data Report { text: Text, warnings: List<Text> = [] }
+// What a command prints once it has succeeded. A list of locks comes with its warnings about
+// blanks, so that no command can print one and forget them.
+pub data Report { text: Text, blank_warnings: List<Text> = [] }
 
 fn blank_warning(key: Key) -> Text { "an uncut blank may open the lock of {key.name}" }
 
@@ -39,7 +39,7 @@ spec fn describes(row: [Text], key: Key) -> Bool {
 }
 
 pub fn locksmith_list(plan: Plan, keys: [Key]) -> Report {
-  claim warns_of_blanks(result.warnings, plan.rules, keys)
+  claim warns_of_blanks(result.blank_warnings, plan.rules, keys)
   claim any unicode.format_table(table, _) returned text {
     text == result.text
       and table.size == 1 + keys.size
@@ -53,7 +53,7 @@ pub fn locksmith_list(plan: Plan, keys: [Key]) -> Report {
     rows.push(list_row(plan, key))
   }
 
-  Report { text: unicode.format_table(rows, []), warnings: blank_warnings(plan.rules, keys) }
+  Report { text: unicode.format_table(rows, []), blank_warnings: blank_warnings(plan.rules, keys) }
 }
 
 fn list_row(plan: Plan, key: Key) -> List<Text> {
@@ -76,7 +76,7 @@ spec fn describes_replacement(row: [Text], item: Replacement) -> Bool {
 }
 
 pub fn rekey_list(plan: Plan, list: [Replacement]) -> Report {
-  claim warns_of_blanks(result.warnings, plan.rules, list.map(item => item.now))
+  claim warns_of_blanks(result.blank_warnings, plan.rules, list.map(item => item.now))
   claim any unicode.format_table(table, _) returned text {
     result.text.starts_with(text)
       and table.size == 1 + list.size
@@ -96,7 +96,7 @@ pub fn rekey_list(plan: Plan, list: [Replacement]) -> Report {
   Report {
     text: unicode.format_table(rows, [])
       + "\nCut each key that replaces another, and repin every lock in this list.\n",
-    warnings: blank_warnings(plan.rules, list.map(item => item.now)),
+    blank_warnings: blank_warnings(plan.rules, list.map(item => item.now)),
   }
 }
 
@@ -126,7 +126,7 @@ fn capacity_cells(plan: Plan, branches: [Branch]) -> List<Text> {
   ]
 }
 
-pub fn capacity_table(plan: Plan, branches: [Branch]) -> Text {
+pub fn capacity_table(plan: Plan, branches: [Branch]) -> Report {
   // Sorting by the line numbers of each master's chain puts every branch below its parent.
   order = Map.of_pairs(List.filled_by(branches.size, at => (branches[at].master.cuts, at)))
   in_tree_order = branches.sorted_by(branch => branch.master.chain().map(cuts => order[cuts]))
@@ -156,21 +156,22 @@ pub fn capacity_table(plan: Plan, branches: [Branch]) -> Text {
     text.add("For what each branch can be issued, count without --find.\n")
   }
 
-  text
+  Report { text }
 }
 
-pub fn reservations(plan: Plan, tenants: [Key], doors: Int) -> Text {
+pub fn reservations(plan: Plan, tenants: [Key], doors: Int) -> Report {
   var rows: List<List<Text>> = [["Tenant", "Under", "Shares"]]
   for tenant in tenants {
     rows.push([tenant.name, master_name(plan, tenant), pattern(plan.rules, tenant)])
   }
 
   summary = "The plan has room for {tenants.size.with_noun("tenant")}, each with a master and {doors.with_noun("door key")}."
-  "{unicode.format_table(rows, [])}\n{summary}\n"
+  Report { text: "{unicode.format_table(rows, [])}\n{summary}\n" }
 }
 
-// One line for each retired key that still opens a lock of the plan.
-pub fn warnings(plan: Plan) -> List<Text> {
+// One line for each retired key that still opens a lock of the plan. These aren't part of a Report,
+// since a command gives them even if it's then refused.
+pub fn retired_key_warnings(plan: Plan) -> List<Text> {
   plan.retired.filter_map(cuts => {
     opened = plan.keys.filter(key => key.is_opened_by(cuts)).map(key => key.name)
     if opened.is_empty() { return none }

@@ -31,7 +31,7 @@ test "each row of a count is about its own master, below the masters above it" (
   model = random_model(seed)
   plan = plan_file.parse(model.text())
   branches = capacity.survey(plan, max_found)
-  table = capacity_table(plan, branches).replace(",", "").cut_text("\n\n").0
+  table = capacity_table(plan, branches).text.replace(",", "").cut_text("\n\n").0
   var rows = cells(table)
   total = rows.pop() else panic("the table is empty")
   expect rows.size == model.keys.count(key => not key.is_door())
@@ -69,7 +69,7 @@ test "a count ends with a caution just when its total is past what's promised" (
       branch.has_more = has_more
     }
 
-    text = capacity_table(plan, branches)
+    text = capacity_table(plan, branches).text
     expect text.count("promised") == if total > 5000 { 1 } else { 0 }
     expect total <= 5000 or text.ends_with("can be issued, count without --find.\n")
   }
@@ -90,7 +90,7 @@ fn shared_cuts(model: Model, master: ModelKey) -> Text {
 
 test "there's a warning for every lock that a retired key opens" (seed: Int) {
   model = random_model(seed)
-  expect warnings(plan_file.parse(model.text())) == model.retired.filter_map(lost => {
+  expect retired_key_warnings(plan_file.parse(model.text())) == model.retired.filter_map(lost => {
     opened = model.keys.filter(key => opens(lost, model.line_of(key))).map(key => key.name)
     if opened.is_empty() { return none }
     "the retired key {model.written(lost)} opens the lock of {opened.join(", ")}"
