@@ -162,11 +162,15 @@ pub fn Plan.of(rules: Rules, take retired: List<Cuts>, keys: [Key]) -> Plan {
   plan
 }
 
+// This key and those below it, as far as they're issued, in line order.
+pub fn Plan.issued_in_branch(self, head: Key) -> List<Key> {
+  @keys.filter(key => not key.is_reserved and head.heads(key))
+}
+
 // The plan as it would be if this key and those below it were gone, and the issued ones retired.
 pub fn Plan.without(self, lost: Key) -> Plan {
-  issued = @keys.filter(key => lost.heads(key) and not key.is_reserved)
   rest = @keys.filter(key => not lost.heads(key))
-  Plan.of(@rules, @retired + issued.map(key => key.cuts), rest) catch misfit {
+  Plan.of(@rules, @retired + @issued_in_branch(lost).map(key => key.cuts), rest) catch misfit {
     panic("{misfit.key.name} would break the plan's rules")
   }
 }

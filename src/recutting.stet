@@ -17,8 +17,7 @@ pub fn alone(plan: Plan, master: Key) -> Cuts? {
 // Changes at least one shared cut, which every key below the master then takes too.
 pub fn shifted(plan: Plan, master: Key) -> Cuts? {
   below = plan.keys.filter(key => master.is_above(key))
-  issued = below.filter(key => not key.is_reserved).map(key => key.cuts)
-  retired = plan.retired + [master.cuts] + issued
+  retired = plan.retired + plan.issued_in_branch(master).map(key => key.cuts)
 
   var search = Search(plan, master, retired)
   search.avoid_branch(master)

@@ -113,18 +113,18 @@ fn propose(plan: Plan, lost: Key, is_all_lost: Bool) -> Proposal? {
 fn for_door(plan: Plan, lost: Key) -> Proposal? {
   master = plan.master_of(lost) else panic("every door has a master")
   if issuing.new_doors(plan.without(lost), master, 1).first() is some(cuts) {
-    return Proposal { lost, new_cuts: Map.of_pairs([(lost.cuts, cuts)]) }
+    return Proposal(lost, cuts)
   }
 
   spare = try plan.keys.first_where(key => {
     key.is_reserved and not key.is_master() and master.is_directly_above(key)
   })
 
-  Proposal { lost, new_cuts: Map.of_pairs([(lost.cuts, spare.cuts)]), spare }
+  Proposal(lost, spare.cuts, spare)
 }
 
 fn for_master_alone(plan: Plan, lost: Key) -> Proposal? {
-  Proposal { lost, new_cuts: Map.of_pairs([(lost.cuts, try recutting.alone(plan, lost))]) }
+  Proposal(lost, try recutting.alone(plan, lost))
 }
 
 fn for_new_branch(plan: Plan, lost: Key) -> Proposal? {
@@ -133,9 +133,9 @@ fn for_new_branch(plan: Plan, lost: Key) -> Proposal? {
   if below.any(key => key.is_master()) { return none }
 
   branch = try reserving.branch_like(plan.without(lost), parent, lost, below.size)
-  var new_cuts = Map.of_pairs([(lost.cuts, branch.master.cuts)])
-  for at, door in below { new_cuts[door.cuts] = branch.doors[at] }
-  Proposal { lost, new_cuts }
+  var proposal = Proposal(lost, branch.master.cuts)
+  for at, door in below { proposal.new_cuts[door.cuts] = branch.doors[at] }
+  proposal
 }
 
 fn for_shifted_branch(plan: Plan, lost: Key) -> Proposal? {

@@ -105,6 +105,11 @@ spec fn opens_alike(before: Plan, after: Plan) -> Bool {
   }
 }
 
+// Gives the lost key these cuts, and no other key any.
+pub fn Proposal.new(lost: Key, cuts: Cuts, spare: read Key? = none) -> Proposal {
+  Proposal { lost, new_cuts: Map.of_pairs([(lost.cuts, cuts)]), spare }
+}
+
 pub fn Proposal.cuts_for(self, cuts: Cuts) -> Cuts { @new_cuts.get(cuts) else cuts }
 
 spec fn Proposal.turns(self, was: Key, now: Key) -> Bool {
@@ -136,8 +141,7 @@ fn Proposal.list(self, plan: Plan) -> List<Replacement> {
     }
   }
 
-  issued = plan.keys.filter(key => not key.is_reserved and @lost.heads(key))
-  issued.map(key => Replacement { was: key, now: @recut(key) })
+  plan.issued_in_branch(@lost).map(key => Replacement { was: key, now: @recut(key) })
 }
 
 fn Proposal.newly_retired(self, plan: Plan) -> List<Cuts> {
