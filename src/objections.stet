@@ -9,27 +9,29 @@ import ./replacing { Proposal }
 pub fn explain(plan: Plan, lost: Key, cuts: Cuts, objection: Objection) -> Text {
   reason = match objection {
     :same_cuts => "those are the cuts of the lost key"
-    :same_shared_cuts => if movable_positions(plan, lost) is some(positions) {
-      "--all needs a change to a cut that {lost.name} shares, in position {positions}"
-    } else {
-      "--all needs a change to a shared cut, and {lost.name} shares none that it's free to change"
-    }
-    :misfit(misfit) => explain_misfit(plan, rekeying.with_cuts(plan, lost, cuts), misfit)
+    :same_shared_cuts => explain_same_shared_cuts(plan, lost)
+    :misfit(proposal, misfit) => explain_misfit(plan, proposal, misfit)
   }
 
   "can't give {lost.name} the cuts {plan.rules.show(cuts)}: {reason}"
 }
 
-// Lists positions as in `3 or 4`, or returns none if there aren't any.
-fn positions_where(cut_count: Size, is_listed: fn(Size) -> Bool) -> Text? {
-  positions = List.filled_by(cut_count, at => at).filter(at => is_listed(at))
-  if positions.is_empty() { none } else { positions.map(at => "{at + 1}").join(" or ") }
-}
+// Words positions for the manager, as in `position 3 or 4`.
+fn any_of(positions: [Size]) -> Text { "position {positions.map(at => "{at + 1}").join(" or ")}" }
 
 // The positions that a key shares and its master doesn't.
-fn movable_positions(plan: Plan, key: Key) -> Text? {
+fn movable_positions(plan: Plan, key: Key) -> List<Size> {
   parent = plan.master_of(key)
-  positions_where(key.cuts.size, at => key.shares[at] and parent?.shares[at] != true)
+  key.positions_where(is_shared: true).filter(at => parent?.shares[at] != true)
+}
+
+fn explain_same_shared_cuts(plan: Plan, lost: Key) -> Text {
+  movable = movable_positions(plan, lost)
+  if movable.is_empty() {
+    "--all needs a change to a shared cut, and {lost.name} shares none that it's free to change"
+  } else {
+    "--all needs a change to a cut that {lost.name} shares, in {any_of(movable)}"
+  }
 }
 
 fn explain_misfit(plan: Plan, proposal: Proposal, misfit: Misfit) -> Text {
@@ -93,17 +95,16 @@ fn opened_lock(plan: Plan, proposal: Proposal, lock: Key, cuts: Cuts) -> Text {
   // Blame the cuts that only the chosen ones let in. A key below would follow a shared one.
   others = lock.chain().filter(pinned => pinned != chosen)
   is_below = proposal.new_cuts.any((_, now) => now == cuts)
-  blamed = positions_where(cuts.size, at => {
+  blamed = List.filled_by(cuts.size, at => Size(at)).filter(at => {
     others.all(pinned => pinned[at] != cuts[at]) and not (is_below and lost.shares[at])
   })
 
-  if blamed is some(positions) {
-    return "{described}. Try another depth in position {positions}"
-  }
+  if not blamed.is_empty() { return "{described}. Try another depth in {any_of(blamed)}" }
 
   // The lock's other pins let those cuts in, whatever the lost key's are.
-  if lost.has_in_branch(chosen) and movable_positions(plan, lost) is some(positions) {
-    return "{described}. Try changing a cut that {lost.name} shares, in position {positions}"
+  movable = movable_positions(plan, lost)
+  if lost.has_in_branch(chosen) and not movable.is_empty() {
+    return "{described}. Try changing a cut that {lost.name} shares, in {any_of(movable)}"
   }
 
   described

@@ -23,7 +23,7 @@ pub fn NoReplacement.explanation(self) -> Text {
 pub type Objection =
   | same_cuts
   | same_shared_cuts  // so the keys below it, which are lost too, would stay
-  | misfit(Misfit)
+  | misfit(Proposal, Misfit)
 
 // Replaces an issued key of the plan, or changes nothing. Returns the list for the locksmith.
 // With `is_all_lost`, the keys below a master are replaced even if they needn't be.
@@ -86,9 +86,8 @@ pub fn rekey_to(edit plan: Plan, lost: Key, cuts: Cuts, is_all_lost: Bool) -> Li
   if cuts == lost.cuts { fail Objection.same_cuts }
   if is_all_lost and lost.has_in_branch(cuts) { fail Objection.same_shared_cuts }
 
-  rekeyed = with_cuts(plan, lost, cuts).applied_to(plan) catch misfit {
-    fail Objection.misfit(misfit)
-  }
+  proposal = with_cuts(plan, lost, cuts)
+  rekeyed = proposal.applied_to(plan) catch misfit { fail Objection.misfit(proposal, misfit) }
 
   prove every was in plan.keys {
     if lost.is_above(was) and was.cuts != lost.cuts { lost.encloses(was) }
@@ -143,7 +142,7 @@ fn for_shifted_branch(plan: Plan, lost: Key) -> Proposal? {
 }
 
 // Each key below the lost one takes these cuts where it shares them, and keeps the rest.
-pub fn with_cuts(plan: Plan, lost: Key, cuts: Cuts) -> Proposal {
+fn with_cuts(plan: Plan, lost: Key, cuts: Cuts) -> Proposal {
   claim result.lost == lost and result.spare is none and result.cuts_for(lost.cuts) == cuts
   claim every key in plan.keys { is_recut(lost, cuts, key, result.cuts_for(key.cuts)) }
 
