@@ -2,6 +2,7 @@
 import server/scenarios {
   CommandResult, check_all_or_nothing, check_concurrent, read_file, run_command, write_file,
 }
+import ./choices { choose_issued, choose_key, choose_master, choose_row }
 import ./model { Model, ModelKey }
 import ./random_plans { filled, random_model }
 import ./rekey_model { branch_of, rekeyed, rekeyed_to }
@@ -1158,22 +1159,6 @@ type Event =
 
 type History = List<Event> where it.size <= 10
 
-fn choose_master(model: Model, choice: u8) -> Text {
-  masters = model.keys.filter(key => not key.is_door())
-  masters[choice % masters.size].name
-}
-
-// Few rows can be used, so half of the choices are among those.
-fn choose_row(model: Model, lost: ModelKey, choice: u16) -> List<Int> {
-  var rows = model.every_row()
-  if choice % 2 == 0 {
-    usable = rows.filter(row => rekeyed_to(model, lost, row, false) is not none)
-    if not usable.is_empty() { rows = usable }
-  }
-
-  rows[choice / 2 % rows.size]
-}
-
 // Adds the keys that the last command wrote, and fails the test unless they keep every rule.
 fn expect_new_keys(edit model: Model) {
   plan = plan_file.parse(read_file("plan") else panic("the plan is gone"))
@@ -1263,20 +1248,18 @@ test "over a plan's life, no key is cut twice, and the file changes only as was 
           if outcome.exit_code == 0 { expect_new_keys(edit model) }
         }
         :lose_door(choice) => {
-          doors = model.keys.filter(key => key.is_door() and not key.is_reserved)
-          lost = doors.get(choice % max(doors.size, 1)) else continue
+          lost =
+            choose_key(model, choice, key => key.is_door() and not key.is_reserved) else continue
           model.keys.retain(key => key != lost)
           model.retired.push(lost.cuts)
           write_file("plan", model.text())
         }
         :rekey(choice, is_all) => {
-          issued = model.keys.filter(key => not key.is_reserved)
-          lost = issued.get(choice % max(issued.size, 1)) else continue
+          lost = choose_issued(model, choice) else continue
           expect_rekey(edit model, edit ever_cut, lost, is_all)
         }
         :rekey_to(choice, row, is_all) => {
-          issued = model.keys.filter(key => not key.is_reserved)
-          lost = issued.get(choice % max(issued.size, 1)) else continue
+          lost = choose_issued(model, choice) else continue
           expect_rekey(edit model, edit ever_cut, lost, is_all, to: choose_row(model, lost, row))
         }
       }

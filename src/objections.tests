@@ -1,3 +1,4 @@
+import ./choices { choose_issued }
 import ./cutting { Depth }
 import ./plan_file
 import ./random_plans { random_model }
@@ -11,8 +12,8 @@ test "every row that's refused gets a reason, and not a crash" (
 ) {
   model = random_model(seed)
   before = plan_file.parse(model.text())
-  issued = before.keys.filter(key => not key.is_reserved)
-  lost = issued.get(choice % max(issued.size, 1)) else return
+  chosen = choose_issued(model, choice) else return
+  lost = before.find(chosen.name) else panic("{chosen.name} wasn't read")
   for row in model.every_row() {
     var plan = copy before
     cuts = row.map(depth => Depth(depth))

@@ -1,4 +1,5 @@
 import random
+import ./choices { choose_issued }
 import ./cutting { Depth }
 import ./model { Model, ModelKey, in_branch, opens }
 import ./plan_file
@@ -94,8 +95,7 @@ test "the plans reach every way of rekeying, and refusals" {
 }
 
 fn expect_rows_as_model(model: Model, choice: u8, rows: [List<Int>], is_all: Bool) {
-  issued = model.keys.filter(key => not key.is_reserved)
-  lost = issued.get(choice % max(issued.size, 1)) else return
+  lost = choose_issued(model, choice) else return
   before = plan_file.parse(model.text())
   for row in rows {
     cuts = row.map(depth => Depth(depth))
