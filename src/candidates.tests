@@ -49,7 +49,7 @@ test "no branch holds more doors than its layout is said to allow" (seed: Int) {
   }
 }
 
-test "that limit follows the minimum difference, and can be reached" {
+test "a layout's limit on doors follows the minimum difference, and can be reached" {
   (difference, most) = each(("1", 80), ("2", 8), ("3", 0), ("1 by 2", 24), ("2 by 4", 2))
   plan = plan_file.parse("""
     cuts 3

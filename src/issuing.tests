@@ -4,9 +4,13 @@ import ./random_plans { random_model }
 import ./plan_file
 import ./samples { example_office, small_office }
 
-type Few = Int where 0 <= it <= 12
+type UpToTwelve = Int where 0 <= it <= 12
 
-test "issues keys that keep every rule, or finds too few" (seed: Int, choice: u8, count: Few) {
+test "issues keys that keep every rule, or finds too few" (
+  seed: Int,
+  choice: u8,
+  count: UpToTwelve,
+) {
   var model = random_model(seed)
   before = plan_file.parse(model.text())
   masters = before.keys.filter(key => key.is_master())

@@ -118,7 +118,7 @@ const shallow_shop = """
 
   """
 
-test "a lock that only takes a blank with its masters' cuts gets the warning too" with scenarios {
+test "a lock gets a warning even if it only takes a blank with its masters' cuts" with scenarios {
   expected = """
     Key    Kind    Cuts     Master  Lock accepts
     House  master  6-8-1-1  -       6 8 1 1
@@ -227,7 +227,7 @@ test "an issue under two masters is refused" with scenarios {
   })
 }
 
-test "another option may be repeated, and a plan's file may be named like --under" with scenarios {
+test "--keys may be repeated, and a plan's file may be named like --under" with scenarios {
   with_plan(small_office, () => {
     write_file("--under", small_office)
     expect run_command("issue --under Acme --keys 5 --keys 1 -- --under").exit_code == 0
@@ -1050,7 +1050,7 @@ test "--to is given once, with a whole row of cuts" with scenarios {
   )
 }
 
-test "a row that can't be read is refused, with an example" with scenarios {
+test "--to refuses a row that can't be read, and gives an example" with scenarios {
   expect_refusal(
     example_office,
     "--lost Acme --to={each("57482", "5748290", "", "57x829", "5-7-4-8-2-64", "-574829")}",
@@ -1058,7 +1058,7 @@ test "a row that can't be read is refused, with an example" with scenarios {
   )
 }
 
-test "so is one that lacks the dashes that its depths need" with scenarios {
+test "--to refuses a row that lacks the dashes that its depths need" with scenarios {
   expect_refusal(
     deep_shop,
     "--lost Shop --to 101048",
@@ -1147,12 +1147,12 @@ test "with --all, --to has to change a shared cut" with scenarios {
   )
 }
 
-type Few = Int where 0 <= it <= 4
+type UpToFour = Int where 0 <= it <= 4
 
 // Each u8 chooses one of the plan's masters, doors or issued keys.
 type Event =
-  | issue(u8, keys: Few)
-  | reserve(u8, more_tenants: Few, keys: Few)
+  | issue(u8, keys: UpToFour)
+  | reserve(u8, more_tenants: UpToFour, keys: UpToFour)
   | lose_door(u8)
   | rekey(u8, is_all: Bool)
   | rekey_to(u8, row: u16, is_all: Bool)
@@ -1275,7 +1275,7 @@ test "over a plan's life, no key is cut twice, and the file changes only as was 
 test "every command starts with the plan's warnings, whether or not it's then refused" (
   seed: Int,
   choice: u8,
-  keys: Few,
+  keys: UpToFour,
   is_dry_run: Bool,
 ) with scenarios {
   model = random_model(seed)
@@ -1320,7 +1320,7 @@ test "a command warns of just the locks that it prints and that a blank may open
   seed: Int,
   choice: u8,
   row: u16,
-  keys: Few,
+  keys: UpToFour,
 ) with scenarios {
   model = random_model(seed)
   master = choose_master(model, choice)
@@ -1377,7 +1377,7 @@ test "a door's refusal points to its master's rekey just when that would work" (
   with_plan("", () => { _ = try_ways_out(seed) })
 }
 
-test "those plans have masters whose rekey works, has no room, or is refused as only reserved"
+test "filled random plans have masters whose rekey works, has no room, or is only reserved"
     with scenarios {
   with_plan("", () => {
     var exit_codes = List<Int>()

@@ -1,5 +1,5 @@
-// A slow and obvious model of a key plan, written from SPEC.md and NOTES.md. It calls none of the
-// program.
+// A slow and obvious model of a key plan, written from SPEC.md, README.md and NOTES.md. It calls
+// none of the program.
 import ./keys { Key }
 
 pub data ModelKey {

@@ -228,7 +228,7 @@ fn count_with(models: [Model], is_such: fn(Model, ModelKey) -> Bool) -> Int {
   models.count(model => model.keys.any(key => is_such(model, key)))
 }
 
-test "the plans are varied enough to mean something" {
+test "the random plans are varied enough to mean something" {
   models = List.filled_by(100, seed => random_model(seed))
   expect models.count(model => model.keys.size >= 5) >= 25
   expect count_with(models, (model, key) => model.line_of(key).size >= 3) >= 25

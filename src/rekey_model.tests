@@ -1,11 +1,11 @@
-// A slow and obvious rekey, written from the words of its tickets. Where those say what `issue` or
-// `reserve` would find, it edits the plan's text and asks them.
+// A slow and obvious rekey, written from "When a key is lost" in README.md. Where that says what
+// `issue` or `reserve` would find, it edits the plan's text and asks them.
 import ./issuing
 import ./model { Model, ModelKey, in_branch, opens }
 import ./plan_file
 import ./reserving
 
-// Which of the ticket's ways gave the new keys.
+// How the new keys were found: one of a door's two ways, or a master's three steps.
 pub type Way = new_door | reserved_door | master_alone | new_branch | shifted_branch
 
 pub data Outcome { way: Way, model: Model }

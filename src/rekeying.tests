@@ -70,18 +70,21 @@ test "a rekey gives the model's keys, and does no harm" (seed: Int, is_all: Bool
   for lost in model.keys { expect_same_as_model(model, lost, is_all) }
 }
 
-test "so does a rekey in a plan that's full" (seed: Int, period: u8, is_all: Bool) {
+test "a rekey in a full plan gives the model's keys" (seed: Int, period: u8, is_all: Bool) {
   start = random_model(seed)
   model = filled(start, 1 + period % 3)
   for lost in start.keys + model.keys.last_items(1) { expect_same_as_model(model, lost, is_all) }
 }
 
-test "so does a rekey in a building that has been let for years" (seed: Int, is_all: Bool) {
+test "a rekey in a building that has been let for years gives the model's keys" (
+  seed: Int,
+  is_all: Bool,
+) {
   model = random_let_floors(seed)
   expect_same_as_model(model, model.keys[seed.floor_mod(model.keys.size)], is_all)
 }
 
-test "the plans reach every way of rekeying, and refusals" {
+test "the random plans reach every way of rekeying, and refusals" {
   var ways = List<Way?>()
   for seed in 0..40 {
     model = if seed % 2 == 0 { random_model(seed) } else { filled(random_model(seed), 3) }
@@ -115,7 +118,7 @@ test "each row of chosen cuts is taken or refused as the model says, and does no
   expect_rows_as_model(model, choice, model.every_row(), is_all)
 }
 
-test "so is each row in a building that has been let for years" (
+test "chosen cuts are taken or refused as the model says, in a building let for years" (
   seed: Int,
   choice: u8,
   is_all: Bool,
@@ -142,7 +145,7 @@ fn move_of(model: Model, lost: ModelKey, row: [Int]) -> Move {
   if outside.any(key => in_branch(key.cuts, new_line)) { :over_other_door } else { :shift }
 }
 
-test "the plans allow every kind of move to chosen cuts" {
+test "the random plans allow every kind of move to chosen cuts" {
   var moves = List<Move>()
   for seed in 0..40 {
     model = random_model(seed)

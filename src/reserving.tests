@@ -7,13 +7,13 @@ import ./model { Model, ModelKey }
 import ./plan_file
 import ./rekeying
 
-type Few = Int where 0 <= it <= 3
+type UpToThree = Int where 0 <= it <= 3
 
 test "each tenant gets a branch of its own, with keys that keep every rule" (
   seed: Int,
-  more_tenants: Few,
-  doors: Few,
-  position: Few?,
+  more_tenants: UpToThree,
+  doors: UpToThree,
+  position: UpToThree?,
 ) {
   var model = random_model(seed)
   before = plan_file.parse(model.text())
@@ -45,7 +45,7 @@ test "each tenant gets a branch of its own, with keys that keep every rule" (
 
 test "a tenant is only refused when no floor has a key left for its master" (
   seed: Int,
-  position: Few,
+  position: UpToThree,
 ) {
   var model = random_model(seed)
   var plan = plan_file.parse(model.text())
@@ -81,7 +81,7 @@ fn refusal_of(before: Plan, floors: [Key], tenants: TenantCount, doors: Size) ->
   none
 }
 
-test "a refusal gives the most tenants that can be had" (seed: Int, doors: Few) {
+test "a refusal gives the most tenants that can be had" (seed: Int, doors: UpToThree) {
   plan = plan_file.parse(random_model(seed).text())
   floors = plan.keys.filter(key => key.is_master())
   most = refusal_of(plan, floors, 9999, doors) else panic("there aren't that many rows")
@@ -156,11 +156,11 @@ test "a floor that one command has filled has no room for the next" (seed: Int) 
   }
 }
 
-test "nor has a building, even if its floors get in each other's way" (
+test "a filled building has no room for the next command, even if its floors are close" (
   seed: Int,
   is_close: Bool,
   doors: DoorCount,
-  position: Few?,
+  position: UpToThree?,
 ) {
   model = if is_close { random_close_floors(seed) } else { random_model(seed) }
   var plan = plan_file.parse(model.text())
@@ -230,7 +230,7 @@ fn filled_in_order(model: Model, before: Plan, floor: Key, doors: Size) -> Plan 
 test "a floor goes round its own layouts until they have no more, then its masters', and again" (
   seed: Int,
   is_let: Bool,
-  doors: Few,
+  doors: UpToThree,
 ) {
   (start, before, floors) = drawn_floors(seed, is_let)
   for floor in floors {
@@ -241,7 +241,7 @@ test "a floor goes round its own layouts until they have no more, then its maste
   }
 }
 
-test "so does one with six cuts, where more branches are only too small at first" (
+test "a six-cut floor keeps the order of layouts, though many branches are small at first" (
   seed: Int,
   doors: DoorCount,
 ) {
@@ -260,7 +260,7 @@ fn floors_taken(edit plan: Plan, floors: [Key], tenants: TenantCount, doors: Siz
 
 test "each tenant goes to the first floor with the fewest tenants, of those that have room" (
   seed: Int,
-  doors: Few,
+  doors: UpToThree,
 ) {
   (model, before, in_line_order) = drawn_floors(seed, is_let: true)
   var floors = copy in_line_order, rng = random.new(seed)
@@ -289,7 +289,7 @@ fn has_room_everywhere(plan: Plan, floors: [Key], doors: Size) -> Bool {
 test "while every floor has room, one command spreads tenants as several do" (
   seed: Int,
   is_let: Bool,
-  doors: Few,
+  doors: UpToThree,
 ) {
   (_, before, floors) = drawn_floors(seed, is_let)
   var singly = copy before, together = copy before, expected = List<Text>()
@@ -394,7 +394,9 @@ test "a search goes on past any run of fewer than 10,000 small branches" (small:
   expect_search_past(small)
 }
 
-test "it gives up just at 10,000" { expect_search_past(each(9_999, 10_000)) }
+test "a search gives up after exactly 10,000 small branches" {
+  expect_search_past(each(9_999, 10_000))
+}
 
 fn three_floors(difference: Str) -> Plan {
   plan_file.parse("""

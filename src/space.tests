@@ -1,12 +1,12 @@
 import random
 
-type Few = u8 where it < 16  // a set of the depths 0 to 3
+type DepthSet = u8 where it < 16  // with a bit for each of the depths 0 to 3
 type Small = Int where 0 <= it <= 3
-data Zone { radius: Small, depths: [Few; 4] }
+data Zone { radius: Small, depths: [DepthSet; 4] }
 
-fn has(depths: Few, depth: Int) -> Bool { ((depths >> depth) & 1) == 1 }
+fn has(depths: DepthSet, depth: Int) -> Bool { ((depths >> depth) & 1) == 1 }
 
-fn remaining_rows(allowed: [Few], max_step: Int, zones: [Zone]) -> List<Cuts> {
+fn remaining_rows(allowed: [DepthSet], max_step: Int, zones: [Zone]) -> List<Cuts> {
   rows = List.filled_by(256, n => Cuts.filled_by(4, at => Depth(n / 4.pow(3 - at) % 4)))
   positions = [0, 1, 2, 3]
   rows.filter(row => {
@@ -16,9 +16,13 @@ fn remaining_rows(allowed: [Few], max_step: Int, zones: [Zone]) -> List<Cuts> {
   })
 }
 
-test "agrees with trying every row" (banned: [Few; 4], tightness: Small, zones: List<Zone>) {
+test "a space's count and rows agree with trying every row" (
+  banned: [DepthSet; 4],
+  tightness: Small,
+  zones: List<Zone>,
+) {
   // Generated numbers lean small, so this way round most spaces are roomy.
-  allowed = banned.map(depths => Few(15 - depths))
+  allowed = banned.map(depths => DepthSet(15 - depths))
   var space = Space(allowed.map(depths => u64(depths)), 3 - tightness)
   for zone in zones { space.exclude(zone.radius, at => u64(zone.depths[at])) }
 
@@ -30,12 +34,12 @@ test "agrees with trying every row" (banned: [Few; 4], tightness: Small, zones: 
 }
 
 test "the nearest row is the one that trying every row finds" (
-  banned: [Few; 4],
+  banned: [DepthSet; 4],
   tightness: Small,
   zones: List<Zone>,
   origin: [Small; 4],
 ) {
-  allowed = banned.map(depths => Few(15 - depths))
+  allowed = banned.map(depths => DepthSet(15 - depths))
   var space = Space(allowed.map(depths => u64(depths)), 3 - tightness)
   for zone in zones { space.exclude(zone.radius, at => u64(zone.depths[at])) }
 
@@ -55,7 +59,7 @@ test "the rows go on in order, whatever is ruled out between them" (
   tightness: Small,
   turns: List<(Small, Zone)>,
 ) {
-  allowed = List.filled(4, Few(15))
+  allowed = List.filled(4, DepthSet(15))
   var space = Space(allowed.map(depths => u64(depths)), 3 - tightness)
   var zones = List<Zone>(), last = Cuts()
   for (count, zone) in turns {
@@ -95,7 +99,7 @@ test "a dead end in the last position isn't tried for every prefix" {
 }
 
 // The scattered zones put nearly every prefix in a state of its own, so the memo is no help.
-test "nor is it when the prefixes all differ" {
+test "a dead end in the last position is found early, even when the prefixes all differ" {
   var space = Space(List.filled(8, between(0, 19)), 19), rng = random.new(1)
   for _ in 0..2000 {
     cuts = Cuts.filled_by(8, _ => Depth(rng.below(20)))
