@@ -6,14 +6,9 @@ import ./choices { choose_issued, choose_key, choose_master, choose_row }
 import ./model { Model, ModelKey }
 import ./random_plans { filled, random_model }
 import ./rekey_model { branch_of, rekeyed, rekeyed_to }
-import ./samples { example_office, small_office }
-
-fn with_plan(plan: Str, scene: fn()) {
-  scenarios.run(main, autostart: false, files: [("plan", plan)], scene)
-}
-
-fn refused(message: Str) -> CommandResult {
-  CommandResult { exit_code: 2, stderr: "keyroom: {message}\n" }
+import ./samples { corner_shop, example_office, more_of_acme, office_with, small_office }
+import ./commands/helpers {
+  UpToFour, allowance_of, blank_warning, no_replacement, refused, repin, run_issue, with_plan,
 }
 
 test "list prints the issued keys and their locks, and not the reserved ones" with scenarios {
@@ -75,10 +70,6 @@ test "an issue that a retired key leaves no room for says so" with scenarios {
         """,
     }
   })
-}
-
-fn blank_warning(name: Str) -> Text {
-  "keyroom: warning: an uncut blank may open the lock of {name}\n"
 }
 
 test "a key with the lowest depth in every position is issued, with a warning" with scenarios {
@@ -261,22 +252,6 @@ test "an issue is for the one master that's named, or else does nothing" (
   })
 }
 
-// Runs count, and returns Reserved plus Compatible from this master's row.
-fn allowance_of(master: Str) -> Int {
-  table = run_command("count plan").stdout.replace(",", "").replace("+", "")
-  for line in table.lines() {
-    if line.words().list() is [name, _, _, reserved, _, compatible] and name == master {
-      return (reserved.to_int() else panic("{line}")) + (compatible.to_int() else panic("{line}"))
-    }
-  }
-
-  panic("count has no row for {master}")
-}
-
-fn run_issue(master: Str, keys: Int) -> CommandResult {
-  run_command("issue plan --under {master} --keys {keys}")
-}
-
 test "a tenant still gets its allowance after its floor has taken keys" with scenarios {
   with_plan(example_office, () => {
     expect run_command("reserve plan --tenants 3 --keys 8").exit_code == 0
@@ -316,17 +291,6 @@ const count_legend = """
 
 const caution =
   "These figures aren't promised. For what each branch can be issued, count without --find.\n"
-
-const corner_shop = """
-  cuts 3
-  depths 1-4
-  max-step 2
-  min-difference 1
-  master House 232
-  tenant Shop 332 under House shares 1
-  reserved door Store 311 under Shop
-
-  """
 
 test "a count that stops early marks each branch that has more" with scenarios {
   table = """
@@ -737,8 +701,6 @@ test "reserve refuses options that don't suit the plan" with scenarios {
   })
 }
 
-const repin = "\nCut each key that replaces another, and repin every lock in this list.\n"
-
 test "a lost door gets the key that would be issued next, and its old one is retired"
     with scenarios {
   expected = """
@@ -776,17 +738,6 @@ test "a lost master is the only key to change, if that shuts the old one out" wi
         + "retired 574863  # was Acme.1\nretired 352641  # was Building\n"
   })
 }
-
-// The example plan, with these doors after Acme.1.
-fn office_with(doors: Str) -> Text {
-  example_office.replace("under Acme\n", "under Acme\n{doors}")
-}
-
-const more_of_acme = """
-  reserved door Acme.2 574810 under Acme
-  door   Acme.3   574827 under Acme  # server room
-
-  """
 
 test "a tenant whose old key would still open its doors moves to a new branch" with scenarios {
   expected = """
@@ -890,13 +841,6 @@ test "a lost door in a full branch uses up a reserved one, until there are none"
 
     expect read_file("plan") == after
   })
-}
-
-fn no_replacement(door: Str, master: Str? = none) -> Text {
-  refusal = "keyroom: found no safe replacement for {door}, so nothing was changed"
-  name = master else return "{refusal}\n"
-  "{refusal}. A rekey with --lost {name} --all would shut it out, "
-    + "but every key below {name} would change\n"
 }
 
 const packed_shop = example_office + """
@@ -1146,8 +1090,6 @@ test "with --all, --to has to change a shared cut" with scenarios {
     "can't give {name} the cuts {cuts}: --all needs a change to {reason}",
   )
 }
-
-type UpToFour = Int where 0 <= it <= 4
 
 // Each u8 chooses one of the plan's masters, doors or issued keys.
 type Event =

@@ -16,3 +16,25 @@ pub const small_office = """
   """
 
 pub const example_office: Str = embed "../examples/office.plan"
+
+// The example plan, with these doors after Acme.1.
+pub fn office_with(doors: Str) -> Text {
+  example_office.replace("under Acme\n", "under Acme\n{doors}")
+}
+
+pub const more_of_acme = """
+  reserved door Acme.2 574810 under Acme
+  door   Acme.3   574827 under Acme  # server room
+
+  """
+
+pub const corner_shop = """
+  cuts 3
+  depths 1-4
+  max-step 2
+  min-difference 1
+  master House 232
+  tenant Shop 332 under House shares 1
+  reserved door Store 311 under Shop
+
+  """
