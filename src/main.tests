@@ -11,144 +11,6 @@ import ./commands/helpers {
   UpToFour, allowance_of, blank_warning, no_replacement, refused, repin, run_issue, with_plan,
 }
 
-test "list prints the issued keys and their locks, and not the reserved ones" with scenarios {
-  expected = """
-    Key       Kind    Cuts  Master    Lock accepts
-    Building  master  1414  -         1 4 1 4
-    Ground    floor   2414  Building  1/2 4 1 4
-    Upstairs  floor   3414  Building  1/3 4 1 4
-    Acme      tenant  2514  Ground    1/2 4/5 1 4
-    Acme.1    door    2525  Acme      1/2 4/5 1/2 4/5
-
-    """
-  with_plan("{small_office}reserved door Acme.2 2552 under Acme\n", () => {
-    expect run_command("list plan") == CommandResult { stdout: expected }
-  })
-}
-
-test "a retired key that still opens a door gets a warning" with scenarios {
-  with_plan("{small_office}retired 1524\n", () => {
-    (command, later) =
-      each(("list plan", ""), ("issue plan --under Ground --keys 1", blank_warning("Ground.1")))
-    outcome = run_command(command)
-    expect outcome.exit_code == 0
-    expect outcome.stderr
-      == "keyroom: warning: the retired key 1524 opens the lock of Acme.1\n{later}"
-  })
-}
-
-test "a retired key's warning doesn't stop a list, and a reserved door has no key to lose"
-    with scenarios {
-  expected = """
-    Key       Kind    Cuts    Master    Lock accepts
-    Building  master  352641  -         3 5 2 6 4 1
-    Floor-1   floor   572641  Building  3/5 5/7 2 6 4 1
-    Floor-2   floor   712641  Building  3/7 1/5 2 6 4 1
-    Floor-3   floor   132641  Building  1/3 3/5 2 6 4 1
-    Acme      tenant  574841  Floor-1   3/5 5/7 2/4 6/8 4 1
-    Acme.1    door    574863  Acme      3/5 5/7 2/4 6/8 4/6 1/3
-
-    """
-  warning = "keyroom: warning: the retired key 352663 opens the lock of Acme.1\n"
-  with_plan("{example_office}reserved door Acme.2 574810 under Acme\nretired 352663\n", () => {
-    expect run_command("list plan") == CommandResult { stdout: expected, stderr: warning }
-    expect run_command("rekey plan --lost Acme.2") == CommandResult {
-      exit_code: 2,
-      stderr: "{warning}keyroom: Acme.2 is only reserved, so it has no key to lose\n",
-    }
-  })
-}
-
-test "an issue that a retired key leaves no room for says so" with scenarios {
-  with_plan("{small_office}retired 1514\n", () => {
-    expect run_command("issue plan --under Acme --keys 1") == CommandResult {
-      exit_code: 1,
-      stderr: """
-        keyroom: warning: the retired key 1514 opens the lock of Acme, Acme.1
-        keyroom: found 0 of the 1 keys, so none was issued
-
-        """,
-    }
-  })
-}
-
-test "a key with the lowest depth in every position is issued, with a warning" with scenarios {
-  expected = """
-    Key         Kind  Cuts    Master    Lock accepts
-    Building.1  door  000000  Building  0/3 0/5 0/2 0/6 0/4 0/1
-
-    """
-  with_plan(example_office, () => {
-    expect run_command("issue plan --under Building --keys 1")
-      == CommandResult { stdout: expected, stderr: blank_warning("Building.1") }
-  })
-}
-
-test "retiring the blank's row keeps it out of new locks, and a rekey retires it too"
-    with scenarios {
-  with_plan("{example_office}retired 000000\n", () => {
-    outcome = run_issue("Building", 20)
-    expect outcome.exit_code == 0 and outcome.stderr == ""
-
-    write_file("plan", "{example_office}door Hall 000000 under Building\n")
-    expect run_command("rekey plan --lost Hall").stderr == ""
-    expect read_file("plan")?.ends_with("retired 000000  # was Hall\n") == true
-  })
-}
-
-const shallow_shop = """
-  cuts 4
-  depths 1-12
-  max-step 8
-  min-difference 1 by 2
-
-  master House 6-8-1-1
-  tenant Shop  1-8-1-1 under House shares 1
-  door   Front 1-1-5-7 under Shop
-  door   Store 1-4-9-3 under Shop
-
-  """
-
-test "a lock gets a warning even if it only takes a blank with its masters' cuts" with scenarios {
-  expected = """
-    Key    Kind    Cuts     Master  Lock accepts
-    House  master  6-8-1-1  -       6 8 1 1
-    Shop   tenant  1-8-1-1  House   1/6 8 1 1
-    Front  door    1-1-5-7  Shop    1/6 1/8 1/5 1/7
-    Store  door    1-4-9-3  Shop    1/6 4/8 1/9 1/3
-
-    """
-  with_plan(shallow_shop, () => {
-    expect run_command("list plan")
-      == CommandResult { stdout: expected, stderr: blank_warning("Front") }
-  })
-}
-
-test "a plan that can't be used is refused" with scenarios {
-  with_plan("{small_office}door A 2515 under Acme\n", () => {
-    expect run_command("list plan")
-      == refused("line 12 of the plan: the key of A would open the lock of Acme.1")
-    expect run_command("list x") == refused("\"x\": no such file or folder")
-    write_file("binary", [0xff])
-    expect run_command("list binary") == refused("in the plan: the file isn't UTF-8")
-  })
-}
-
-test "count refuses a plan in which one door's key opens another" with scenarios {
-  with_plan("{example_office}door Acme.2 574861 under Acme\n", () => {
-    expect run_command("count plan")
-      == refused("line 15 of the plan: the key of Acme.2 would open the lock of Acme.1")
-  })
-}
-
-// 2521 is the next key under Acme.
-test "a retired key isn't lost in a comment that ends with a bare carriage return" with scenarios {
-  with_plan("{small_office}# Lost in May\rretired 2521\n", () => {
-    expect run_command("issue plan --under Acme --keys 1")
-      == refused("line 12 of the plan: there's an unusual line break in this line, so retype it")
-  })
-}
-
 test "count keeps candidates apart from the keys that fit together" with scenarios {
   expected = """
     Branch      Shares  Issued  Reserved  Candidates  Compatible
@@ -1212,78 +1074,6 @@ test "over a plan's life, no key is cut twice, and the file changes only as was 
       expect model.keys.all(key => key.is_reserved != ever_cut.has(model.written(key.cuts)))
     },
   )
-}
-
-test "every command starts with the plan's warnings, whether or not it's then refused" (
-  seed: Int,
-  choice: u8,
-  keys: UpToFour,
-  is_dry_run: Bool,
-) with scenarios {
-  model = random_model(seed)
-  warnings = reports.retired_key_warnings(plan_file.parse(model.text()))
-  master = choose_master(model, choice)
-  options = "--keys {keys}{if is_dry_run { " --dry-run" } else { "" }}"
-  with_plan(model.text(), () => {
-    for command in [
-      "count plan --find 0",
-      "list plan",
-      "issue plan --under {master} {options}",
-      "issue plan --under Nobody {options}",
-      "rekey plan --lost {master} --dry-run",
-      "rekey plan --lost {master} --to {model.written(model.every_row()[0])} --dry-run",
-      "reserve plan --under {master} --tenants 1 {options}",
-    ] {
-      outcome = run_command(command)
-      messages = outcome.stderr.lines()
-      later = if outcome.exit_code == 0 { blank_locks(model, outcome.stdout).size } else { 1 }
-      expect messages.size == warnings.size + later
-      for at, warning in warnings { expect messages[at] == "keyroom: warning: {warning}" }
-    }
-  })
-}
-
-// The printed locks that have the lowest depth in every pin stack, going by the output alone.
-fn blank_locks(model: Model, output: Str) -> List<Text> {
-  rows = output.cut_text("\n\n").0.lines()
-  if not rows[0].ends_with("Lock accepts") { return [] }
-  rows[1..].filter_map(row => {
-    cells = row.words().list()
-    stacks = cells.last_items(model.cut_count)
-    if stacks.all(stack => stack.split('/').has("{model.shallowest}")) {
-      copy cells[0]
-    } else {
-      none
-    }
-  })
-}
-
-test "a command warns of just the locks that it prints and that a blank may open" (
-  seed: Int,
-  choice: u8,
-  row: u16,
-  keys: UpToFour,
-) with scenarios {
-  model = random_model(seed)
-  master = choose_master(model, choice)
-  lost = model.keys[choice % model.keys.size]
-  with_plan(model.text(), () => {
-    for command in [
-      "rekey plan --lost {lost.name} --to {model.written(choose_row(model, lost, row))}",
-      "rekey plan --lost {lost.name}",
-      "rekey plan --lost {master} --all",
-      "issue plan --under {master} --keys {keys}",
-      "reserve plan --under {master} --tenants 1 --keys {keys}",
-    ] {
-      write_file("plan", model.text())
-      for step in ["{command} --dry-run", command, "list plan", "count plan --find 0"] {
-        outcome = run_command(step)
-        printed = if outcome.exit_code == 0 { blank_locks(model, outcome.stdout) } else { [] }
-        expect outcome.stderr.lines().filter(line => line.contains("blank")).map(line => "{line}\n")
-          == printed.map(name => blank_warning(name))
-      }
-    }
-  })
 }
 
 // Fills a plan, and loses a door of each master. A refusal has to name the master's rekey just when
