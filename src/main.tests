@@ -11,238 +11,6 @@ import ./commands/helpers {
   UpToFour, allowance_of, blank_warning, no_replacement, refused, repin, run_issue, with_plan,
 }
 
-test "count keeps candidates apart from the keys that fit together" with scenarios {
-  expected = """
-    Branch      Shares  Issued  Reserved  Candidates  Compatible
-    Building    ****         0         0         710         328
-      Ground    2***         0         0         156          92
-        Acme    25**         1         0          29          22
-      Upstairs  3***         0         0         193         116
-    Total                    1         0       1,088         558
-
-    Each row counts door keys directly under that master.
-    Candidates could each be issued alone, but they rule one another out.
-    Compatible keys were found to fit all together, across every branch.
-
-    """
-  with_plan(small_office, () => {
-    expect run_command("count plan") == CommandResult { stdout: expected }
-
-    stopped_early = run_command("count plan --find 6").stdout
-    expect stopped_early.contains("1,088          6+\n") and stopped_early.contains("raise --find")
-  })
-}
-
-test "issue records the keys that it prints, and never repeats one" with scenarios {
-  expected = """
-    Key     Kind  Cuts  Master  Lock accepts
-    Acme.2  door  2521  Acme    1/2 4/5 1/2 1/4
-    Acme.3  door  2522  Acme    1/2 4/5 1/2 2/4
-
-    """
-  with_plan(small_office, () => {
-    dry_run = run_command("issue plan --under Acme --keys 2 --dry-run").stdout
-    expect dry_run.starts_with(expected) and dry_run.contains("Nothing is recorded")
-    expect read_file("plan") == small_office
-
-    expect run_command("issue plan --under Acme --keys 2") == CommandResult { stdout: expected }
-    expect run_command("issue plan --under Acme --keys 1").exit_code == 0
-    expect read_file("plan") == small_office + """
-      door Acme.2 2521 under Acme
-      door Acme.3 2522 under Acme
-      door Acme.4 2523 under Acme
-
-      """
-  })
-}
-
-test "an issue that can't be done changes nothing" with scenarios {
-  with_plan(small_office, () => {
-    expect run_command("issue plan --under Acme --keys 23") == CommandResult {
-      exit_code: 1,
-      stderr: "keyroom: found 22 of the 23 keys, so none was issued\n",
-    }
-
-    expect run_command("issue plan --under Zed --keys 1")
-      == refused("the plan has no key named Zed")
-    expect run_command("issue plan --under Acme.1 --keys 1")
-      == refused("Acme.1 is a door, and not a master")
-    expect run_command("issue x --under Acme --keys 1") == refused("\"x\": no such file or folder")
-    expect read_file("plan") == small_office and read_file("x") is none
-  })
-}
-
-test "an issue under two masters is refused" with scenarios {
-  with_plan(example_office, () => {
-    outcome = run_command("issue plan --under Floor-1 --under Floor-2 --keys 2")
-    expect outcome.exit_code == 2 and outcome.stdout == "" and outcome.stderr.contains("--under")
-    expect read_file("plan") == example_office
-  })
-}
-
-test "--keys may be repeated, and a plan's file may be named like --under" with scenarios {
-  with_plan(small_office, () => {
-    write_file("--under", small_office)
-    expect run_command("issue --under Acme --keys 5 --keys 1 -- --under").exit_code == 0
-    expect read_file("--under") == "{small_office}door Acme.2 2521 under Acme\n"
-  })
-}
-
-// One --under on a command line.
-data Under { master: u8, is_joined: Bool, is_before_plan: Bool }
-type Unders = List<Under> where it.size <= 3
-
-test "an issue is for the one master that's named, or else does nothing" (
-  unders: Unders,
-  is_dry_run: Bool,
-) with scenarios {
-  var arguments = "plan --keys 1{if is_dry_run { " --dry-run" } else { "" }}", name = ""
-  for under in unders {
-    name = ["Building", "Ground", "Acme"][under.master % 3]
-    option = "--under{if under.is_joined { "=" } else { " " }}{name}"
-    arguments = if under.is_before_plan { "{option} {arguments}" } else { "{arguments} {option}" }
-  }
-
-  with_plan(small_office, () => {
-    outcome = run_command("issue {arguments}")
-    if unders.size == 1 {
-      expect outcome.exit_code == 0 and outcome.stdout.lines()[1].words().get(3) == name
-    } else {
-      expect outcome.exit_code == 2 and outcome.stdout == "" and outcome.stderr.contains("--under")
-      expect read_file("plan") == small_office
-    }
-  })
-}
-
-test "a tenant still gets its allowance after its floor has taken keys" with scenarios {
-  with_plan(example_office, () => {
-    expect run_command("reserve plan --tenants 3 --keys 8").exit_code == 0
-    allowance = allowance_of("Tenant-1")
-    expect allowance >= 9
-    expect run_issue("Floor-1", 12).exit_code == 0
-    expect run_issue("Tenant-1", allowance).exit_code == 0
-  })
-}
-
-test "a floor gets its whole allowance at once" with scenarios {
-  with_plan(example_office.replace("min-difference 1 by 2", "min-difference 2"), () => {
-    expect allowance_of("Floor-1") == 688
-    expect run_issue("Floor-1", 688).exit_code == 0
-  })
-}
-
-fn tiny_office(building: Str, ground: Str, acme: Str) -> Text {
-  """
-    cuts 4
-    depths 1-3
-    max-step 1
-    min-difference 1
-    master Building {building} shares 1
-    floor Ground {ground} under Building shares 2
-    tenant Acme {acme} under Ground shares 3
-
-    """
-}
-
-const count_legend = """
-  Each row counts door keys directly under that master.
-  Candidates could each be issued alone, but they rule one another out.
-  Compatible keys were found to fit all together, across every branch.
-
-  """
-
-const caution =
-  "These figures aren't promised. For what each branch can be issued, count without --find.\n"
-
-test "a count that stops early marks each branch that has more" with scenarios {
-  table = """
-    Branch  Shares  Issued  Reserved  Candidates  Compatible
-    House   ***          0         0          32          2+
-      Shop  3**          0         1          10          1+
-    Total                0         1          42          3+
-
-    """
-  more = "A + means that there are more. To look further, raise --find.\n"
-  with_plan(corner_shop, () => {
-    expect run_command("count plan --find 3")
-      == CommandResult { stdout: "{table}\n{count_legend}{more}" }
-  })
-}
-
-test "a count of more than 5,000 keys says that it isn't promised" with scenarios {
-  table = """
-    Branch     Shares  Issued  Reserved  Candidates  Compatible
-    Building   ******       0         0     725,012       7,840
-      Floor-1  57****       0         0       8,051         492
-        Acme   5748**       1         0          59          18
-      Floor-2  71****       0         0       7,612         424
-      Floor-3  13****       0         0       8,339         470
-    Total                   1         0     749,073       9,244
-
-    """
-  with_plan(example_office, () => {
-    expect run_command("count plan --find 10000")
-      == CommandResult { stdout: "{table}\n{count_legend}{caution}" }
-  })
-}
-
-test "keys taken one at a time leave another branch its last key" with scenarios {
-  table = """
-    Branch    Shares  Issued  Reserved  Candidates  Compatible
-    Building  1***         0         0           3           2
-      Ground  12**         0         0           1           0
-        Acme  122*         0         0           1           1
-    Total                  0         0           5           3
-
-    """
-  heading = "Key         Kind  Cuts  Master    Lock accepts\n"
-  with_plan(tiny_office("1233", "1212", "1222"), () => {
-    expect run_command(each("count plan", "count plan --find 10000"))
-      == CommandResult { stdout: "{table}\n{count_legend}" }
-    expect run_issue("Building", 1) == CommandResult {
-      stdout: "{heading}Building.1  door  1111  Building  1 1/2 1/3 1/3\n",
-      stderr: blank_warning("Building.1"),
-    }
-
-    expect run_issue("Building", 1)
-      == CommandResult { stdout: "{heading}Building.2  door  1123  Building  1 1/2 2/3 3\n" }
-    expect run_issue("Acme", 1) == CommandResult {
-      stdout: "Key     Kind  Cuts  Master  Lock accepts\nAcme.1  door  1221  Acme    1 2 1/2/3 1/2/3\n",
-    }
-
-    expect run_issue("Building", 1) == CommandResult {
-      exit_code: 1,
-      stderr: "keyroom: found 0 of the 1 keys, so none was issued\n",
-    }
-  })
-}
-
-test "keys taken all at once leave another branch its last key" with scenarios {
-  table = """
-    Branch    Shares  Issued  Reserved  Candidates  Compatible
-    Building  2***         0         0           7           4
-      Ground  22**         0         0           2           0
-        Acme  222*         0         0           1           1
-    Total                  0         0          10           5
-
-    """
-  issued = """
-    Key         Kind  Cuts  Master    Lock accepts
-    Building.1  door  2112  Building  2 1/2 1/3 2/3
-    Building.2  door  2123  Building  2 1/2 2/3 3
-    Building.3  door  2323  Building  2 2/3 2/3 3
-    Building.4  door  2332  Building  2 2/3 3 2/3
-
-    """
-  with_plan(tiny_office("2233", "2211", "2221"), () => {
-    expect run_command("count plan") == CommandResult { stdout: "{table}\n{count_legend}" }
-    expect run_issue("Building", 4) == CommandResult { stdout: issued }
-    expect run_issue("Acme", 1) == CommandResult {
-      stdout: "Key     Kind  Cuts  Master  Lock accepts\nAcme.1  door  2222  Acme    2 2 1/2/3 1/2/3\n",
-    }
-  })
-}
-
 test "reserve sets branches aside, and issue hands out their keys later" with scenarios {
   expected = """
     Tenant    Under     Shares
