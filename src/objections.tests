@@ -4,7 +4,7 @@ import ./plan_file
 import ./random_plans { random_model }
 import ./rekeying
 
-// The wording of each reason is tested in main.tests.
+// The wording of each reason is tested in commands/rekey_to.tests.
 test "every row that's refused gets a reason, and not a crash" (
   seed: Int,
   choice: u8,
