@@ -1,16 +1,17 @@
 #!/bin/sh
 # Rekeys plans with six cuts and about 5,000 keys, in each way, and checks the locksmith's lists with
-# awk. The time limit is far above the few seconds that each takes, and far below a slow search.
+# awk.
 set -eu
+. "$(dirname "$0")/helpers.sh"
 
+# Takes the exit code to expect, and then the lost key and any options. A refusal has to change and
+# print nothing.
 rekey() {
-  expected_code=$1
+  rekey_code=$1
   shift
   cp plan before
-  code=0
-  timeout 60 "$PROGRAM" rekey plan --lost "$@" > out || code=$?
-  [ "$code" = "$expected_code" ] || { echo "rekey $*: exit code $code"; exit 1; }
-  if [ "$code" != 0 ]; then cmp plan before && [ ! -s out ]; fi
+  expect_exit "$rekey_code" "$PROGRAM" rekey plan --lost "$@"
+  if [ "$rekey_code" != 0 ]; then cmp plan before && [ ! -s out ]; fi
 }
 
 # Checks how many locks are listed and how many keys are replaced, and that none of the first few
@@ -35,20 +36,9 @@ expect_list() {
   ' out
 }
 
-rules() { printf 'cuts 6\ndepths 0-17\nmax-step 17\nmin-difference 2\n'; }
-
-# These doors are packed more tightly than a search would pack them, so each branch that reserve
-# tries is filled almost to the end before it turns out too small. Then the floor shifts.
-{
-  rules
-  echo 'master Building 17-17-17-17-17-17'
-  echo 'floor Hotel 5-7-17-17-17-17 under Building shares 1 2'
-  awk 'BEGIN {
-    for (a = 0; a < 17; a++) for (b = 0; b < 17; b++) for (c = 0; c < 17; c++) {
-      print "door Room." ++n " 5-7-" a "-" b "-" c "-" (a + b + c) % 17 " under Hotel"
-    }
-  }'
-} > plan
+# Each branch that reserve tries for these doors is filled almost to the end before it turns out too
+# small. Then the floor shifts.
+packed_hotel 17 5-7 > plan
 rekey 1 Room.7
 rekey 1 Building --all
 rekey 0 Hotel
@@ -65,8 +55,7 @@ grep -q '^door Room.7 9-11-0-0-6-6 ' plan
 
 # Here the floor's doors fit a new branch.
 {
-  rules
-  echo 'master Building 17-17-17-17-17-17'
+  empty_building 17 2
   echo 'floor Hotel 5-17-17-17-17-16 under Building shares 1'
 } > plan
 "$PROGRAM" issue plan --under Hotel --keys 4998 > out
