@@ -1,7 +1,7 @@
 // The `rekey` command, when `--to` gives the new cuts.
 import server/scenarios { CommandResult, read_file, run_command }
 import /src/samples { example_office, more_of_acme, office_with }
-import ./helpers { refused, repin, run_issue, with_plan }
+import ./helpers { allowance_of, refused, repin, run_issue, with_plan }
 
 const deep_shop = """
   cuts 4
@@ -137,6 +137,29 @@ test "--to may put a door and another master's branch together, as no search wou
       expect outcome.exit_code == 0 and outcome.stderr == ""
     },
   )
+}
+
+test "a door that --to puts inside another master's branch costs it compatible keys"
+    with scenarios {
+  with_plan(example_office, () => {
+    expect run_command("rekey plan --lost Acme --to 576299").exit_code == 0
+    expect run_issue("Floor-1", 1).exit_code == 0
+    expect allowance_of("Acme") == 17
+    expect run_command("rekey plan --lost Floor-1.1 --to 576227").exit_code == 0
+    expect allowance_of("Acme") == 15
+  })
+}
+
+test "cuts that would do for a top master are refused once the building has tenants"
+    with scenarios {
+  with_plan(example_office, () => {
+    command = "rekey plan --lost Building --to 938407 --dry-run"
+    expect run_command(command).exit_code == 0
+    expect run_command("reserve plan --tenants 20 --keys 8").exit_code == 0
+
+    outcome = run_command(command)
+    expect outcome.exit_code == 2 and outcome.stderr.contains("would open the lock of Tenant-")
+  })
 }
 
 test "--to is given once, with a whole row of cuts" with scenarios {

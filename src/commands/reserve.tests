@@ -81,6 +81,24 @@ fn reserved_rows(options: Str) -> List<Text> {
   outcome.stdout.cut_text("\n\n").0.lines()[1..].map(line => copy line)
 }
 
+test "README.md's example fits twenty tenants, and issues one tenant's keys" with scenarios {
+  expected = """
+    Key         Kind    Cuts    Master    Lock accepts
+    Tenant-1    tenant  710041  Floor-2   3/7 1/5 0/2 0/6 4 1
+    Tenant-1.1  door    710000  Tenant-1  3/7 1/5 0/2 0/6 0/4 0/1
+    Tenant-1.2  door    710002  Tenant-1  3/7 1/5 0/2 0/6 0/4 1/2
+    Tenant-1.3  door    710004  Tenant-1  3/7 1/5 0/2 0/6 0/4 1/4
+
+    """
+  with_plan(example_office, () => {
+    dry_run = run_command("reserve plan --tenants 20 --keys 8 --dry-run")
+    reserved = run_command("reserve plan --tenants 20 --keys 8")
+    expect reserved.exit_code == 0 and dry_run.stdout.starts_with(reserved.stdout)
+    expect reserved.stdout.contains("The plan has room for 20 tenants")
+    expect run_issue("Tenant-1", 3) == CommandResult { stdout: expected }
+  })
+}
+
 test "reserve sets branches aside, and issue hands out their keys later" with scenarios {
   expected = """
     Tenant    Under     Shares
