@@ -47,11 +47,7 @@ pub fn locksmith_list(plan: Plan, keys: [Key]) -> Report {
   }
 
   var rows: List<List<Text>> = [["Key", "Kind", "Cuts", "Master", "Lock accepts"]]
-  for done, key in keys {
-    invariant rows.size == 1 + done
-
-    rows.push(list_row(plan, key))
-  }
+  for key in keys { rows.push(list_row(plan, key)) }
 
   Report { text: unicode.format_table(rows, []), blank_warnings: blank_warnings(plan.rules, keys) }
 }

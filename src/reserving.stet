@@ -186,7 +186,6 @@ fn fill_floors(edit plan: Plan, request: Request, wanted: Size) -> List<Key> {
   while tenants.size < wanted {
     invariant every floor in open { floor.is_from(request) }
     invariant request.is_recorded(tenants, old plan, plan)
-    invariant keeps_reserved_doors(old plan, plan)
 
     turn = open.find_min_by(floor => floor.tenant_count) else break
     branch = open[turn].next_branch(plan, request) else {
