@@ -178,7 +178,7 @@ fn fresh_floors(plan: Plan, request: Request) -> List<Floor> {
 
 // Places `wanted` tenants, or fewer if every floor fills. Each goes to the first floor with the
 // fewest tenants, of those that aren't full.
-fn fill_floors(edit plan: Plan, request: Request, wanted: Size) -> List<Key> {
+fn fill_floors(edit plan: Plan, request: Request, wanted: TenantCount) -> List<Key> {
   claim request.is_recorded(result, old plan, plan)
   claim keeps_reserved_doors(old plan, plan)
 

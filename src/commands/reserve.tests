@@ -332,6 +332,15 @@ test "reserve says whether the tenants surely don't fit, or just weren't fitted"
   })
 }
 
+test "a huge number of tenants is refused for lack of room" with scenarios {
+  with_plan(small_office, () => {
+    tenants = each(92337203685477580, Int.max_value())
+    outcome = run_command("reserve plan --under Ground --shares 2 --tenants {tenants} --keys 9")
+    expect outcome.exit_code == 1 and outcome.stdout == ""
+    expect outcome.stderr.contains("found room for 4 of the {tenants} tenants")
+  })
+}
+
 test "reserve refuses options that don't suit the plan" with scenarios {
   with_plan(small_office.replace("floor ", "master"), () => {
     command = "reserve plan --tenants 1 --keys 1"
